@@ -1,0 +1,56 @@
+// What the speakers committee supplies.
+import json { Json }
+import time { Date }
+import ./dates { Period }
+
+pub type Name = Text where not it.is_blank(), "can't be blank"
+
+// No career is longer than a century.
+pub type Months = Decimal(2) where 0 <= it <= 1200
+
+pub type Stage = student | postdoc | senior
+
+pub data Season is Json {
+  as_of: Date,  // Past talks have faded up to this day.
+  topics: List<Name>,
+  institutes: List<Institute>,
+  talks: List<Talk>,
+  members: List<Member>,
+}
+
+pub data Institute {
+  name: Name,
+  membership: u32? = none,  // Without a head count, it's the number of its members in the season.
+}
+
+pub data Talk {
+  name: Name,
+  topic: Name,
+  dates: Period,  // The speaker is needed on all of these days.
+}
+
+pub data Member {
+  name: Name,
+  institute: Name,
+  stage: Stage,
+  topics: List<Name>,
+  available: List<Period>,
+  nominated_for: List<Name> = [],
+  service_months: Months = 0,
+  job_hunting: Bool = false,
+  past_talks: List<Date> = [],
+}
+
+// The talk is on one of the member's topics, and they're available on each of its days.
+pub spec fn is_eligible(member: Member, talk: Talk) -> Bool {
+  member.topics.has(talk.topic)
+    and every day in talk.dates.from.day_number()..=talk.dates.to.day_number() {
+      dates.is_in_any(member.available, day)
+    }
+}
+
+pub fn Member.can_give(self, talk: Talk) -> Bool {
+  claim result == is_eligible(self, talk)
+
+  @topics.has(talk.topic) and dates.covers(@available, talk.dates)
+}
