@@ -8,6 +8,8 @@ pub type Name = Text where not it.is_blank(), "can't be blank"
 // No career is longer than a century.
 pub type Months = Decimal(2) where 0 <= it <= 1200
 
+pub type Positive = u16 where it >= 1
+
 pub type Stage = student | postdoc | senior
 
 pub data Season is Json {
@@ -16,6 +18,19 @@ pub data Season is Json {
   institutes: List<Institute>,
   talks: List<Talk>,
   members: List<Member>,
+  policy: Policy = Policy {},
+}
+
+// The points that each factor is worth.
+pub data Policy {
+  service_month: u16 = 20,
+  student: u16 = 150,
+  postdoc: u16 = 200,
+  senior: u16 = 0,
+  job_hunting: u16 = 300,
+  nomination: u16 = 250,
+  past_talk: u16 = 600,  // This is taken off, and halves with each half-life.
+  half_life_days: Positive = 365,
 }
 
 pub data Institute {
