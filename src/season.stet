@@ -69,3 +69,7 @@ pub fn Member.can_give(self, talk: Talk) -> Bool {
 
   @topics.has(talk.topic) and dates.covers(@available, talk.dates)
 }
+
+pub fn Season.listed_members(self, institute: Institute) -> Int {
+  @members.count(member => member.institute == institute.name)
+}

@@ -1,0 +1,55 @@
+import ./samples { member, season_of, talk }
+
+fn sound_season() -> Season {
+  season_of([talk("A")], [member("Zoë"), season.Member { ..member("Bo"), nominated_for: ["A"] }])
+}
+
+test "a sound season passes, and so does an empty one" {
+  validate(sound_season())
+  validate(season_of([], []))
+}
+
+test "a member can't be listed twice, even with another spelling" {
+  name = each("Zoë", "ZOË", " zoë ", "Zoe\u{308}")
+  var twice = sound_season()
+  twice.members.push(member(name))
+  expect validate(twice) fails :duplicate(:member, _)
+}
+
+test "nor can a talk, a topic or an institute" {
+  sound = sound_season()
+  expect validate(Season { ..sound, talks: [talk("A"), talk("A")] }) fails :duplicate(:talk, "A")
+  expect validate(Season { ..sound, topics: ["higgs", "Higgs"] }) fails :duplicate(:topic, "Higgs")
+  expect validate(Season {
+    ..sound,
+    institutes: sound.institutes + sound.institutes,
+  }) fails :duplicate(:institute, "CERN")
+}
+
+test "a misspelled name is refused wherever it's used" {
+  sound = sound_season()
+  expect validate(Season { ..sound, talks: [talk("A", "higs")] }) fails :unknown(
+    :topic,
+    "higs",
+    "A",
+  )
+  expect validate(Season { ..sound, talks: [talk("B")] }) fails :unknown(:talk, "A", "Bo")
+  expect validate(Season { ..sound, members: [member("Cy", "Cern")] }) fails :unknown(
+    :institute,
+    "Cern",
+    "Cy",
+  )
+  expect validate(Season { ..sound, members: [member("Cy", topics: ["top"])] }) fails :unknown(
+    :topic,
+    "top",
+    "Cy",
+  )
+}
+
+test "a head count includes the members who are listed" {
+  var counted = sound_season()
+  counted.institutes[0].membership = 2
+  validate(counted)
+  counted.institutes[0].membership = 1
+  expect validate(counted) fails :membership_too_small("CERN", 2)
+}
