@@ -31,6 +31,7 @@ pub data Policy {
   nomination: u16 = 250,
   past_talk: u16 = 600,  // This is taken off, and halves with each half-life.
   half_life_days: Positive = 365,
+  institute_step: Positive = 200,  // Each talk for an institute costs this much more than the last.
 }
 
 pub data Institute {
