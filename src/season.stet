@@ -74,3 +74,10 @@ pub fn Member.can_give(self, talk: Talk) -> Bool {
 pub fn Season.listed_members(self, institute: Institute) -> Int {
   @members.count(member => member.institute == institute.name)
 }
+
+// Returns positions in `institutes`. The season has to be valid.
+pub fn Season.institute_of_each_member(self) -> List<Size> {
+  var positions = Map<Text, Size>()
+  for position, institute in @institutes { positions[institute.name] = position }
+  @members.map(member => positions.get(member.institute) else panic("the institute is declared"))
+}

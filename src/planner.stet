@@ -1,0 +1,52 @@
+// The library's entry point: `assign` turns a season into a plan.
+import ./guarantees { filled_count, is_allowed }
+import ./season { Season }
+import ./shares { Share }
+import ./solver
+import ./validation
+
+// A member is given by their position in the season's `members`.
+pub data Plan {
+  speakers: List<Size?>,  // For each talk. It's none if the talk is empty.
+  shares: List<Share>,    // For each institute.
+}
+
+// Fills as many talks as can be filled. Of the ways to do that, it takes one with the highest total
+// of scores less institute costs. It fails with a validation.Mistake or a solver.TooLarge.
+pub fn assign(season: Season) -> Plan {
+  claim if succeeds { is_allowed(season, result.speakers) }
+
+  // No plan fills more talks.
+  claim if succeeds {
+    every other: List<Size?> {
+      if is_allowed(season, other) { filled_count(other) <= filled_count(result.speakers) }
+    }
+  }
+
+  validation.validate(season)
+  solution = solver.solve(season)
+  if not guarantees.passes_check(season, solution.speakers, solution.contested) {
+    panic("the solver's answer breaks a guarantee")
+  }
+
+  prove every other: List<Size?> {
+    if is_allowed(season, other) { filled_count(other) <= filled_count(solution.speakers) }
+  } by {
+    guarantees.bottleneck_limits(season, solution.speakers, solution.contested, other)
+  }
+
+  Plan { speakers: solution.speakers, shares: solution.shares }
+}
+
+// If a reshuffle leaves all of the plan's talks filled, it doesn't fill any of its empty ones.
+pub proof fn no_reshuffle_fills_an_empty_talk(season: Season, reshuffle: List<Size?>) {
+  require is_allowed(season, reshuffle)
+
+  claim if assign(season) returns plan {
+    if every talk, speaker in plan.speakers { speaker is none or reshuffle[talk] is not none } {
+      every talk, speaker in plan.speakers {
+        if speaker is none { reshuffle[talk] is none }
+      }
+    }
+  }
+}

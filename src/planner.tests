@@ -1,0 +1,79 @@
+import ./samples { day, days, member, season_of, talk }
+import ./season { Institute, Member, Months, Name, Policy }
+
+fn speaker_names(season: Season) -> List<Text> {
+  assign(season).speakers.map(speaker => {
+    if speaker is some(index) { season.members[index].name } else { "nobody" }
+  })
+}
+
+fn served(name: Name, institute: Name, service_months: Months) -> Member {
+  Member { ..member(name, institute), service_months }
+}
+
+test "an empty season has an empty plan" {
+  expect assign(season_of([], [])).speakers == []
+  expect speaker_names(season_of([talk("A")], [])) == ["nobody"]
+  expect speaker_names(season_of([], [member("Ann")])) == []
+}
+
+test "the stronger case wins, unless that member is away" {
+  ann = served("Ann", "CERN", 12)
+  expect speaker_names(season_of([talk("A")], [member("Bo"), ann])) == ["Ann"]
+
+  away = Member { ..ann, available: [days(0, 11)] }
+  expect speaker_names(season_of([talk("A")], [member("Bo"), away])) == ["Bo"]
+}
+
+test "the member whose talk was longer ago wins" {
+  ann = Member { ..member("Ann"), past_talks: [day(-30)] }
+  bo = Member { ..member("Bo"), past_talks: [day(-900)] }
+  expect speaker_names(season_of([talk("A")], [ann, bo])) == ["Bo"]
+}
+
+test "a talk is filled by a reshuffle, however many points that loses" {
+  ann = Member { ..served("Ann", "CERN", 1200), topics: ["higgs", "top"], nominated_for: ["A"] }
+  bo = Member { ..member("Bo"), past_talks: List.filled(100, day(0)) }
+  expect speaker_names(season_of([talk("A"), talk("B", "top")], [ann, bo])) == ["Bo", "Ann"]
+}
+
+test "a member who could give two talks gets the one they're nominated for" {
+  ann = Member { ..member("Ann"), nominated_for: ["B"] }
+  expect speaker_names(season_of([talk("A"), talk("B")], [ann])) == ["nobody", "Ann"]
+}
+
+test "an institute's second talk has to be better by more than a step" {
+  for (months, winner) in [(9, "Cy"), (11, "Bo")] {
+    bo = served("Bo", "CERN", Months.units(months * 100))
+    members = [served("Ann", "CERN", 20), bo, served("Cy", "DESY", 0), member("Di", "DESY", [])]
+    expect speaker_names(season_of([talk("A"), talk("B")], members)).sorted() == ["Ann", winner]
+  }
+}
+
+test "an institute goes far over its share before a talk stays empty" {
+  var lopsided = season_of([talk("A"), talk("B")], [member("Ann"), member("Bo")])
+  lopsided.institutes.push(Institute { name: "DESY", membership: 4_000_000_000 })
+  lopsided.policy.institute_step = 65_535
+  expect speaker_names(lopsided).sorted() == ["Ann", "Bo"]
+}
+
+test "only the talks that can be filled are shared out" {
+  plan = assign(season_of([talk("A"), talk("B", "top")], [member("Ann"), member("Bo", "DESY")]))
+  expect plan.shares.map(share => share.fair) == [0.5, 0.5]
+}
+
+test "a season with a mistake isn't planned" {
+  expect assign(
+    season_of([talk("A"), talk("B")], [member("Ann"), member("ann")])
+  ) fails validation.Mistake.duplicate(:member, "ann")
+}
+
+test "scores that are over 32 bits apart are refused, and not wrapped" {
+  ann = Member { ..member("Ann"), past_talks: List.filled(65_538, day(0)) }
+  extreme = Season {
+    ..season_of([talk("A")], [ann, member("Bo")]),
+    policy: Policy { past_talk: 65_535 },
+  }
+
+  expect assign(extreme) fails solver.TooLarge {}
+}
