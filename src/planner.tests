@@ -77,3 +77,22 @@ test "scores that are over 32 bits apart are refused, and not wrapped" {
 
   expect assign(extreme) fails solver.TooLarge {}
 }
+
+test "with equal scores, each institute gets its share to within a talk" {
+  sizes = [200, 90, 50, 25, 15, 8, 5, 3, 2, 1, 1]
+  var members = List<Member>()
+  for institute, size in sizes {
+    for index in 0..size { members.push(member("{institute}.{index}", "{institute}")) }
+  }
+
+  names = speaker_names(season_of(List.filled_by(40, index => talk("{index}")), members))
+  for institute, size in sizes {
+    expect size / 10 <= names.count(name => name.starts_with("{institute}.")) <= size.ceil_div(10)
+  }
+}
+
+test "a strong case wins even from an institute of one" {
+  var small = season_of([talk("A")], [member("Ann"), served("Bo", "Tiny", 11)])
+  small.institutes[0].membership = 3000
+  expect speaker_names(small) == ["Bo"]
+}

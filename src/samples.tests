@@ -1,7 +1,8 @@
 // Short ways for tests to build the parts of a season.
+import random
 import time { Date }
 import ./dates { Period }
-import ./season { Institute, Member, Name, Season, Talk }
+import ./season { Institute, Member, Months, Name, Policy, Season, Stage, Talk }
 
 // Day 0 is 1 March 2027.
 pub fn day(number: Int) -> Date {
@@ -27,4 +28,41 @@ pub fn season_of(take talks: List<Talk>, take members: List<Member>) -> Season {
   }
 
   Season { as_of: day(0), topics, institutes, talks, members }
+}
+
+// Topics and days are few, so that members compete, and some talks have nobody to give them.
+pub fn random_season(seed: u64, talk_count: Size, member_count: Size) -> Season {
+  var rng = random.new(seed)
+  topics: List<Name> = ["higgs", "top", "flavor"]
+  institute_count = 3 + member_count / 10
+  talks = List<Talk>.filled_by(talk_count, index => Talk {
+    name: "talk {index}",
+    topic: topics[rng.below(3)],
+    dates: random_period(edit rng, 3),
+  })
+
+  members = List<Member>.filled_by(member_count, index => Member {
+    name: "member {index}",
+    institute: "institute {rng.below(institute_count)}",
+    stage: Stage.all[rng.below(3)],
+    topics: topics.filter(_ => rng.below(3) > 0),
+    available: List.filled_by(rng.below(4), _ => random_period(edit rng, 8)),
+    nominated_for: talks.filter(_ => rng.below(talk_count) == 0).map(chosen => chosen.name),
+    service_months: Months.units(rng.below(2400)),
+    job_hunting: rng.below(4) == 0,
+    past_talks: List.filled_by(rng.below(3), _ => day(100 - rng.below(2000))),
+  })
+
+  institutes = List<Institute>.filled_by(institute_count, index => Institute {
+    name: "institute {index}",
+    membership: if rng.below(2) == 0 { none } else { u32(member_count + rng.below(20)) },
+  })
+
+  policy = Policy { institute_step: u16([1, 200, 5000][rng.below(3)]) }
+  Season { as_of: day(0), topics, institutes, talks, members, policy }
+}
+
+fn random_period(edit rng: random.Rng, longest: Int) -> Period {
+  from = rng.below(8)
+  days(from, from + rng.below(longest))
 }

@@ -1,0 +1,156 @@
+// Compares the planner with a slow model, which calls none of its code.
+import time
+import ./planner
+import ./samples { random_season }
+import ./season { Season }
+
+fn is_eligible(season: Season, who: Int, what: Int) -> Bool {
+  member = season.members[who]
+  talk = season.talks[what]
+  member.topics.has(talk.topic) and talk.dates.from.through(talk.dates.to).all(day => {
+    member.available.any(period => period.from <= day and day <= period.to)
+  })
+}
+
+fn points(season: Season, who: Int, what: Int) -> Int {
+  member = season.members[who]
+  policy = season.policy
+  var total = Int([policy.student, policy.postdoc, policy.senior][Int(member.stage)])
+  total += member.service_months.units * policy.service_month / 100
+  if member.job_hunting { total += policy.job_hunting }
+  if member.nominated_for.has(season.talks[what].name) { total += policy.nomination }
+  for given in member.past_talks {
+    var weight = Int(policy.past_talk), age = max(time.days_between(given, season.as_of), 0)
+    while age >= policy.half_life_days {
+      weight /= 2
+      age -= policy.half_life_days
+    }
+
+    total -= weight - weight.ceil_div(2) * age / policy.half_life_days
+  }
+
+  total
+}
+
+fn institute_cost(season: Season, institute: Str, nth: Int, filled: Int) -> Int {
+  var own = 0, everyone = 0
+  for candidate in season.institutes {
+    var size = season.members.count(member => member.institute == candidate.name)
+    if candidate.membership is some(count) { size = count }
+    everyone += size
+    if candidate.name == institute { own = size }
+  }
+
+  hundredths =
+    (100 * filled).mul_div(own, everyone, :half_even) else panic("a test's share is small")
+  season.policy.institute_step * nth - season.policy.institute_step * hundredths / 100
+}
+
+// The number of talks that are filled, and then the points less the costs.
+fn worth(season: Season, speakers: [Size?]) -> (Int, Int) {
+  filled = speakers.count(speaker => speaker is not none)
+  var total = 0, seen = List<Text>()
+  for talk, speaker in speakers {
+    member = speaker else continue
+    institute = season.members[member].institute
+    seen.push(institute)
+    nth = seen.count(earlier => earlier == institute)
+    total += points(season, member, talk) - institute_cost(season, institute, nth, filled)
+  }
+
+  (filled, total)
+}
+
+fn all_plans(season: Season) -> List<List<Size?>> {
+  var plans: List<List<Size?>> = [[]]
+  for talk in 0..season.talks.size {
+    var longer = List<List<Size?>>()
+    for plan in plans {
+      longer.push(plan + [none])
+      for member in 0..season.members.size {
+        if is_eligible(season, member, talk) and not plan.has(member) {
+          longer.push(plan + [member])
+        }
+      }
+    }
+
+    plans = longer
+  }
+
+  plans
+}
+
+test "a small season gets the best of all possible plans" {
+  for seed in 0..600 {
+    small = random_season(u64(seed), seed % 6, seed % 9)
+    plans = all_plans(small)
+    speakers = planner.assign(small).speakers
+    expect plans.has(speakers)
+    expect worth(small, speakers) == plans.map(plan => worth(small, plan)).max()
+  }
+}
+
+// Looks, by Bellman-Ford, for a chain of changes that fills as many talks and costs less. Each
+// change is an edge from one node to another, with its cost.
+fn can_be_improved(season: Season, speakers: [Size?]) -> Bool {
+  first_member = season.talks.size
+  first_institute = first_member + season.members.size
+  source = first_institute + season.institutes.size
+  sink = source + 1
+  filled = speakers.count(speaker => speaker is not none)
+
+  var changes = List<(Int, Int, Int)>()
+  for talk, speaker in speakers {
+    changes.push(if speaker is none { (source, talk, 0) } else { (talk, source, 0) })
+    for member in 0..season.members.size {
+      if speaker == member {
+        changes.push((first_member + member, talk, points(season, member, talk)))
+      } else if is_eligible(season, member, talk) {
+        changes.push((talk, first_member + member, -points(season, member, talk)))
+      }
+    }
+  }
+
+  for index, institute in season.institutes {
+    node = first_institute + index
+    var held = 0
+    for who, member in season.members {
+      if member.institute != institute.name { continue }
+      if speakers.has(who) {
+        held += 1
+        changes.push((node, first_member + who, 0))
+      } else {
+        changes.push((first_member + who, node, 0))
+      }
+    }
+
+    changes.push((node, sink, institute_cost(season, institute.name, held + 1, filled)))
+    changes.push((sink, node, -institute_cost(season, institute.name, held, filled)))
+  }
+
+  var distances = List.filled(sink + 1, 0)
+  for _ in 0..=sink {
+    before = copy distances
+    for (from, to, cost) in changes { distances[to] = min(distances[to], distances[from] + cost) }
+    if distances == before { return false }
+  }
+
+  true
+}
+
+test "a season of real size can't be improved, even if speakers are scarce" {
+  real = random_season(u64(each(0..5)), 40, each(45, 400))
+  expect not can_be_improved(real, planner.assign(real).speakers)
+}
+
+test "the search for an improvement finds one in just the plans that aren't best" {
+  for seed in 0..30 {
+    small = random_season(u64(seed), 3, 6)
+    best = worth(small, planner.assign(small).speakers)
+    for plan in all_plans(small) {
+      if worth(small, plan).0 == best.0 {
+        expect can_be_improved(small, plan) == (worth(small, plan) != best)
+      }
+    }
+  }
+}
