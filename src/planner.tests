@@ -1,3 +1,4 @@
+import random
 import ./samples { day, days, member, season_of, talk }
 import ./season { Institute, Member, Months, Name, Policy }
 
@@ -95,4 +96,32 @@ test "a strong case wins even from an institute of one" {
   var small = season_of([talk("A")], [member("Ann"), served("Bo", "Tiny", 11)])
   small.institutes[0].membership = 3000
   expect speaker_names(small) == ["Bo"]
+}
+
+test "the order of the lists changes nothing, even when everyone ties" (seed: u64) {
+  talks = List.filled_by(4, index => talk("{index}"))
+  members = List.filled_by(each(3, 9), index => member("{index}", "{index % 3}"))
+  ordered = season_of(talks, members)
+
+  var shuffled = copy ordered, rng = random.new(seed)
+  rng.shuffle(edit shuffled.talks)
+  rng.shuffle(edit shuffled.members)
+  rng.shuffle(edit shuffled.institutes)
+
+  before = speaker_names(ordered)
+  for index, name in speaker_names(shuffled) {
+    expect ordered.talks.find(shuffled.talks[index]) is some(original) and before[original] == name
+  }
+}
+
+test "over many seasons, a tie goes to each member about as often" {
+  var tied = season_of([talk("A")], [member("Aaron"), member("Mia"), member("Zhu", "DESY")])
+  tied.institutes[1].membership = 2
+  var wins = Map<Text, Int>()
+  for number in 0..600 {
+    tied.as_of = day(-number)
+    wins.increment(speaker_names(tied)[0])
+  }
+
+  expect wins.size == 3 and wins.all((_, count) => 160 <= count <= 240)
 }

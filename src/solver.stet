@@ -6,6 +6,7 @@
 // costs less the better they score. An institute has an edge to the sink for its first talk, a
 // dearer one for its second, and so on. The flow is as large as it can be, whatever that costs.
 import graph
+import ./lottery
 import ./scoring
 import ./season { Season }
 import ./shares { Share }
@@ -30,6 +31,25 @@ type Seat { institute: Size, nth: Int }
 
 // The season has to be valid.
 pub fn solve(season: Season) -> Solution {
+  // Of equally good flows, the order of the nodes and edges decides which is found.
+  talks = lottery.draw(season.talks.map(talk => talk.name), season.as_of)
+  members = lottery.draw(season.members.map(member => member.name), season.as_of)
+  institutes = lottery.draw(season.institutes.map(institute => institute.name), season.as_of)
+  drawn = solve_in_order(Season {
+    ..season,
+    talks: talks.items.map(item => season.talks[item]),
+    members: members.items.map(item => season.members[item]),
+    institutes: institutes.items.map(item => season.institutes[item]),
+  })
+
+  Solution {
+    speakers: talks.places.map(place => drawn.speakers[place].map(member => members.items[member])),
+    contested: talks.places.map(place => drawn.contested[place]),
+    shares: institutes.places.map(place => drawn.shares[place]),
+  }
+}
+
+fn solve_in_order(season: Season) -> Solution {
   homes = season.institute_of_each_member()
   pairings = eligible_pairings(season)
   seats = possible_seats(season)
