@@ -154,3 +154,26 @@ test "the search for an improvement finds one in just the plans that aren't best
     }
   }
 }
+
+test "the backups are the free members who would make the best replacements, in order" {
+  for seed in 0..200 {
+    var small = random_season(u64(seed), 5, seed % 25)
+    small.policy.backups = u16(seed % 4)
+    plan = planner.assign(small)
+    for talk, backups in plan.backups {
+      free = List<Size>.filled_by(small.members.size, member => member).filter(member => {
+        is_eligible(small, member, talk) and not plan.speakers.has(member)
+      })
+
+      best = free.map(member => worth_with(small, plan.speakers, talk, member)).sorted().reversed()
+      expect backups.map(member => worth_with(small, plan.speakers, talk, member))
+        == best.first_items(small.policy.backups)
+      expect backups.all(member => free.has(member)) and Set.of(backups).size == backups.size
+    }
+  }
+}
+
+fn worth_with(season: Season, take speakers: List<Size?>, talk: Int, replacement: Size) -> Int {
+  speakers[talk] = replacement
+  worth(season, speakers).1
+}

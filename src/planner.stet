@@ -1,4 +1,5 @@
 // The library's entry point: `assign` turns a season into a plan.
+import ./backups
 import ./guarantees { filled_count, is_allowed }
 import ./season { Season }
 import ./shares { Share }
@@ -7,14 +8,16 @@ import ./validation
 
 // A member is given by their position in the season's `members`.
 pub data Plan {
-  speakers: List<Size?>,  // For each talk. It's none if the talk is empty.
-  shares: List<Share>,    // For each institute.
+  speakers: List<Size?>,      // For each talk. It's none if the talk is empty.
+  backups: List<List<Size>>,  // For each talk, best first.
+  shares: List<Share>,        // For each institute.
 }
 
 // Fills as many talks as can be filled. Of the ways to do that, it takes one with the highest total
 // of scores less institute costs. It fails with a validation.Mistake or a solver.TooLarge.
 pub fn assign(season: Season) -> Plan {
   claim if succeeds { is_allowed(season, result.speakers) }
+  claim if succeeds { backups.are_allowed(season, result.speakers, result.backups) }
 
   // No plan fills more talks.
   claim if succeeds {
@@ -35,7 +38,11 @@ pub fn assign(season: Season) -> Plan {
     guarantees.bottleneck_limits(season, solution.speakers, solution.contested, other)
   }
 
-  Plan { speakers: solution.speakers, shares: solution.shares }
+  Plan {
+    speakers: solution.speakers,
+    backups: backups.choose(season, solution.speakers, solution.shares),
+    shares: solution.shares,
+  }
 }
 
 // If a reshuffle leaves all of the plan's talks filled, it doesn't fill any of its empty ones.

@@ -21,7 +21,7 @@ pub data Season is Json {
   policy: Policy = Policy {},
 }
 
-// The points that each factor is worth.
+// The committee's choices. The first ones are the points that each factor is worth.
 pub data Policy {
   service_month: u16 = 20,
   student: u16 = 150,
@@ -32,6 +32,7 @@ pub data Policy {
   past_talk: u16 = 600,  // This is taken off, and halves with each half-life.
   half_life_days: Positive = 365,
   institute_step: Positive = 200,  // Each talk for an institute costs this much more than the last.
+  backups: u16 = 2,                // The most that are listed for each talk.
 }
 
 pub data Institute {
@@ -80,4 +81,15 @@ pub fn Season.institute_of_each_member(self) -> List<Size> {
   var positions = Map<Text, Size>()
   for position, institute in @institutes { positions[institute.name] = position }
   @members.map(member => positions.get(member.institute) else panic("the institute is declared"))
+}
+
+// Counts the talks that these speakers give for each institute. The season has to be valid.
+pub fn Season.talks_of_each_institute(self, speakers: [Size?]) -> List<Int> {
+  homes = @institute_of_each_member()
+  var counts = List.filled(@institutes.size, 0)
+  for speaker in speakers {
+    if speaker is some(member) { counts[homes[member]] += 1 }
+  }
+
+  counts
 }
