@@ -1,0 +1,49 @@
+import ./planner
+import ./samples { member, random_season, season_of, talk }
+
+fn report_on(season: Season) -> Report { describe(season, planner.assign(season)) }
+
+test "the tables show speakers, backups, empty talks and shares" {
+  zoe = Member { ..member("Zoë"), stage: :student }
+  small =
+    season_of([talk("A"), talk("B", "top")], [member("Bo", "DESY"), zoe, member("Cy", "DESY", [])])
+  expect report_on(small).tables() == """
+    Filled 1 of 2 talks.
+
+    Talk  Starts      Speaker  Institute  Points  Backups
+    A     2027-03-11  Zoë      CERN          150  Bo
+    B     2027-03-11  (empty)
+
+    Institute  Members  Fair share  Talks  Difference
+    DESY             2        0.67      0       -0.67
+    CERN             1        0.33      1       +0.67
+
+    """
+}
+
+test "a name can't add a line to a table" {
+  tables = report_on(season_of([talk("A")], [member("Ann\nB  2027-03-11  Eve")])).tables()
+  expect not tables.contains("\nB")
+}
+
+test "the report names the plan's members, and its comparison adds up" (seed: u64) {
+  mixed = random_season(seed, 12, 30)
+  plan = planner.assign(mixed)
+  report = describe(mixed, plan)
+  for index, slot in report.talks {
+    expect slot.talk == "talk {index}"
+    expect slot.speaker.map(speaker => speaker.name)
+      == plan.speakers[index].map(who => "member {who}")
+    expect slot.backups.map(backup => backup.name) == plan.backups[index].map(who => "member {who}")
+  }
+
+  filled = plan.speakers.count(speaker => speaker is not none)
+  everyone = report.institutes.sum(row => row.membership)
+  for index, row in report.institutes {
+    listed = mixed.members.count(each_member => each_member.institute == row.institute)
+    expect row.membership
+      == (mixed.institutes[index].membership.map(count => Int(count)) else listed)
+    expect row.talks == report.talks.count(slot => slot.speaker?.institute == row.institute)
+    expect 2 * (row.fair_share.units * everyone - 100 * filled * row.membership).abs() <= everyone
+  }
+}
