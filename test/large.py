@@ -1,0 +1,99 @@
+#!/usr/bin/env python3
+# Plans a season of real size and one ten times larger with the built program, and checks the
+# spec's rules on what it prints. To time another size, pass the numbers of talks and members.
+import datetime
+import json
+import os
+import random
+import subprocess
+import sys
+import time
+
+
+def date(day):
+    return str(datetime.date(2027, 3, 1) + datetime.timedelta(day))
+
+
+def period(first, length):
+    return {"from": date(first), "to": date(first + length)}
+
+
+def make_season(talk_count, member_count):
+    rng = random.Random(talk_count)
+    topics = [f"topic {n}" for n in range(8)]
+    institutes = [f"institute {n}" for n in range(member_count // 10 + 1)]
+    talks = [
+        {"name": f"talk {n}", "topic": rng.choice(topics), "dates": period(rng.randrange(180), 4)}
+        for n in range(talk_count)
+    ]
+    members = [
+        {
+            "name": f"member {n}",
+            "institute": institutes[int(len(institutes) * rng.random() ** 2)],
+            "stage": rng.choice(["student", "postdoc", "senior"]),
+            # Few know the first topic, so some of its talks stay empty.
+            "topics": rng.sample(topics if n % 50 == 0 else topics[1:], 2),
+            "available": [period(rng.randrange(-30, 180), rng.randrange(90)) for _ in range(3)],
+            "nominated_for": [rng.choice(talks)["name"]],
+            "service_months": rng.randrange(48) / 2,
+            "job_hunting": rng.random() < 0.15,
+            "past_talks": [date(-rng.randrange(2000)) for _ in range(rng.randrange(4))],
+        }
+        for n in range(member_count)
+    ]
+    return {
+        "as_of": date(0),
+        "topics": topics,
+        "institutes": [{"name": name} for name in institutes],
+        "talks": talks,
+        "members": members,
+    }
+
+
+def days_of(dates):
+    first, last = (datetime.date.fromisoformat(dates[end]).toordinal() for end in ("from", "to"))
+    return set(range(first, last + 1))
+
+
+def check(season, plan):
+    members = [
+        (member["name"], member["topics"], set().union(*map(days_of, member["available"])))
+        for member in season["members"]
+    ]
+    eligible = []
+    for talk in season["talks"]:
+        needed = days_of(talk["dates"])
+        eligible.append({name for name, topics, free in members if talk["topic"] in topics and needed <= free})
+
+    slots = plan["talks"]
+    assert [slot["talk"] for slot in slots] == [talk["name"] for talk in season["talks"]]
+    talk_of = {slot["speaker"]["name"]: index for index, slot in enumerate(slots) if slot["speaker"]}
+    empty = [index for index, slot in enumerate(slots) if not slot["speaker"]]
+    assert len(talk_of) + len(empty) == len(slots), "someone speaks twice"
+    assert all(name in eligible[index] for name, index in talk_of.items())
+    assert sum(row["talks"] for row in plan["institutes"]) == len(talk_of)
+    for slot, names in zip(slots, eligible):
+        free = names - talk_of.keys()
+        backups = {backup["name"] for backup in slot["backups"]}
+        assert backups <= free and len(backups) == min(2, len(free))
+
+    # No chain of moves from an empty talk ends at a free member.
+    waiting, seen = list(empty), set()
+    while waiting:
+        for name in eligible[waiting.pop()] - seen:
+            assert name in talk_of, "a reshuffle could fill an empty talk"
+            seen.add(name)
+            waiting.append(talk_of[name])
+
+    return len(talk_of)
+
+
+sizes = [tuple(map(int, sys.argv[1:]))] if sys.argv[1:] else [(40, 400), (400, 4000)]
+for talk_count, member_count in sizes:
+    season = make_season(talk_count, member_count)
+    text = json.dumps(season).encode()
+    start = time.monotonic()
+    output = subprocess.check_output([os.environ["PROGRAM"], "--json"], input=text)
+    seconds = time.monotonic() - start
+    filled = check(season, json.loads(output))
+    print(f"filled {filled} of {talk_count} talks from {member_count} members in {seconds:.2f} s")
