@@ -14,3 +14,16 @@
 5. Each further talk for one institute costs more than the one before.
 6. A past talk never counts against me more as it gets older.
 7. A backup has no talk of their own, so they're free to step in.
+
+## Other rules
+- Ties are settled by a lot that's drawn from each name and `as_of`. The same season always gives the same plan, whatever the order of its lists.
+- Fair shares divide the talks that can be filled, not all that are offered, and are rounded to hundredths. They look at this season only: past talks count against the member, not the institute.
+- An institute's cost never keeps a talk empty, and neither does a negative score.
+- A past talk's weight falls in a straight line between one halving and the next. One that's dated after `as_of` counts in full.
+- Points are whole numbers, so a fraction of a point for service is dropped.
+- Periods of availability that touch or overlap join up. A member with none is never chosen.
+- A nomination for a talk that the member can't give has no effect, and isn't reported.
+- Backups are ranked by the total that the plan would have if they replaced the speaker, so their institute's cost counts too, and their points may be out of order. An empty talk has none, since any backup would have filled it.
+- Two names of one kind that differ only in case, outer spaces or how an accent is encoded are refused as duplicates. Namesakes have to be told apart in their names.
+- A topic, institute or talk has to be spelled exactly as it's declared. An unknown name or field is refused, and so is a head count below the institute's listed members.
+- A season whose scores, or whose institute costs, are 2^32 points or more apart is refused.
