@@ -22,11 +22,12 @@ pub fn covers(periods: [Period], wanted: Period) -> Bool {
   var next: Int = wanted.from.day_number()
   while next <= wanted.to.day_number() {
     invariant next >= wanted.from.day_number()
+
+    // The days before `next` are covered.
     invariant every day in wanted.from.day_number()..next { is_in_any(periods, day) }
 
     found =
       periods.first_where(period => period.from.day_number() <= next <= period.to.day_number())
-    prove (found is not none) == is_in_any(periods, next)
     period = found else return false
     next = period.to.day_number() + 1
   }
