@@ -72,6 +72,17 @@ test "a mistake in the season is named, and nothing is planned" with scenarios {
   })
 }
 
+test "a member who's listed again with other spacing is refused" with scenarios {
+  with_tool(() => {
+    for name in ["Ada  Okafor", "Ada\u{a0}Okafor", "Ada Okafor\u{200b}"] {
+      run = run_command("", input: example.utf8_lossy().replace("Emi Sato", name))
+      expect run.exit_code == 1 and run.stdout == ""
+      expect run.stderr.starts_with(`talks: the member "Ada`)
+      expect run.stderr.ends_with("\" is listed twice\n")
+    }
+  })
+}
+
 test "a missing file or a wrong option exits with 2" with scenarios {
   with_tool(() => {
     expect run_command("x")

@@ -1,5 +1,5 @@
 // Finds the slips in a season that would otherwise change the plan without anyone noticing.
-import unicode
+import ./names
 import ./season { Name, Season }
 
 pub type Kind = topic | institute | talk | member
@@ -44,12 +44,12 @@ pub fn validate(season: Season) {
 
 type Declared { kind: Kind, names: Set<Text> }
 
-// Names that only differ in case or outer spaces are duplicates, since a member who was entered
-// twice in that way could get two talks.
-fn declare(kind: Kind, names: [Name]) -> Declared {
+// Names that have the same key are duplicates, since a member who was entered twice in that way
+// could get two talks.
+fn declare(kind: Kind, listed: [Name]) -> Declared {
   var keys = Set<Text>(), declared = Declared { kind, names: Set() }
-  for name in names {
-    if not keys.add(unicode.name_key(name)) { fail Mistake.duplicate(kind, name) }
+  for name in listed {
+    if not keys.add(names.key(name)) { fail Mistake.duplicate(kind, name) }
     declared.names.add(name)
   }
 
