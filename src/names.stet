@@ -1,5 +1,6 @@
 // Says when two names are the same name, typed in two ways.
 import unicode
+import ./season { Name }
 
 // Two names have the same key if they differ only in case, spacing, invisible characters, the style
 // of a hyphen or an apostrophe, or how a letter is encoded.
@@ -12,6 +13,8 @@ pub fn key(name: Str) -> Text {
   // An accent may only now be next to its letter, so the text is normalized again.
   unicode.words(unicode.name_key(plain)).join(" ")
 }
+
+pub spec fn are_distinct(listed: [Name]) -> Bool { listed.all_distinct(name => key(name)) }
 
 fn is_invisible(c: Char) -> Bool {
   unicode.is_default_ignorable(c) or (unicode.category(c) is :control and not c.is_space())

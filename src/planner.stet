@@ -1,6 +1,7 @@
 // The library's entry point: `assign` turns a season into a plan.
 import ./backups
 import ./guarantees { filled_count, is_allowed }
+import ./names
 import ./season { Season }
 import ./shares { Share }
 import ./solver
@@ -16,8 +17,20 @@ pub data Plan {
 // Fills as many talks as can be filled. Of the ways to do that, it takes one with the highest total
 // of scores less institute costs. It fails with a validation.Mistake or a solver.TooLarge.
 pub fn assign(season: Season) -> Plan {
+  claim (fails validation.Mistake) == not validation.is_valid(season)
   claim if succeeds { is_allowed(season, result.speakers) }
   claim if succeeds { backups.are_allowed(season, result.speakers, result.backups) }
+
+  // Nobody gets a second talk by being listed again.
+  claim if succeeds {
+    every talk, speaker in result.speakers {
+      every earlier in 0..talk {
+        if speaker is some(one) and result.speakers[earlier] is some(other) {
+          names.key(season.members[one].name) != names.key(season.members[other].name)
+        }
+      }
+    }
+  }
 
   // No plan fills more talks.
   claim if succeeds {

@@ -1,6 +1,6 @@
 // Finds the slips in a season that would otherwise change the plan without anyone noticing.
 import ./names
-import ./season { Name, Season }
+import ./season { Institute, Member, Name, Season }
 
 pub type Kind = topic | institute | talk | member
 
@@ -20,21 +20,53 @@ pub Mistake is Shown {
   }
 }
 
+// Nothing is listed twice, all that's mentioned is declared, and no head count is too small.
+pub spec fn is_valid(season: Season) -> Bool {
+  names.are_distinct(season.topics)
+    and names.are_distinct(season.institutes.map(institute => institute.name))
+    and names.are_distinct(season.talks.map(talk => talk.name))
+    and names.are_distinct(season.members.map(member => member.name))
+    and (every talk in season.talks { season.topics.has(talk.topic) })
+    and (every member in season.members { uses_declared_names(season, member) })
+    and every institute in season.institutes { counts_its_members(season, institute) }
+}
+
+spec fn uses_declared_names(season: Season, member: Member) -> Bool {
+  season.institutes.map(institute => institute.name).has(member.institute)
+    and (every topic in member.topics { season.topics.has(topic) })
+    and every name in member.nominated_for { season.talks.map(talk => talk.name).has(name) }
+}
+
+spec fn counts_its_members(season: Season, institute: Institute) -> Bool {
+  if institute.membership is some(count) { count >= season.listed_members(institute) }
+}
+
 // Fails with the first mistake that it finds.
 pub fn validate(season: Season) {
+  claim succeeds == is_valid(season)
+
   topics = declare(:topic, season.topics)
   institutes = declare(:institute, season.institutes.map(institute => institute.name))
   talks = declare(:talk, season.talks.map(talk => talk.name))
   _ = declare(:member, season.members.map(member => member.name))
 
-  for talk in season.talks { topics.look_up(talk.topic, talk.name) }
-  for member in season.members {
-    institutes.look_up(member.institute, member.name)
-    for topic in member.topics { topics.look_up(topic, member.name) }
-    for talk in member.nominated_for { talks.look_up(talk, member.name) }
+  for at, talk in season.talks {
+    invariant every done in 0..at { season.topics.has(season.talks[done].topic) }
+
+    topics.look_up(talk.topic, talk.name)
   }
 
-  for institute in season.institutes {
+  for at, member in season.members {
+    invariant every done in 0..at { uses_declared_names(season, season.members[done]) }
+
+    institutes.look_up(member.institute, member.name)
+    topics.look_up_all(member.topics, member.name)
+    talks.look_up_all(member.nominated_for, member.name)
+  }
+
+  for at, institute in season.institutes {
+    invariant every done in 0..at { counts_its_members(season, season.institutes[done]) }
+
     listed = season.listed_members(institute)
     if institute.membership is some(membership) and membership < listed {
       fail Mistake.membership_too_small(institute.name, listed)
@@ -42,13 +74,24 @@ pub fn validate(season: Season) {
   }
 }
 
-type Declared { kind: Kind, names: Set<Text> }
+type Declared { kind: Kind, names: Set<Name> }
 
 // Names that have the same key are duplicates, since a member who was entered twice in that way
 // could get two talks.
 fn declare(kind: Kind, listed: [Name]) -> Declared {
+  claim succeeds == names.are_distinct(listed)
+  claim if succeeds {
+    every name: Name { result.names.has(name) == listed.has(name) }
+  }
+
   var keys = Set<Text>(), declared = Declared { kind, names: Set() }
-  for name in listed {
+  for at, name in listed {
+    invariant names.are_distinct(listed[..at])
+    invariant every done in 0..at { keys.has(names.key(listed[done])) }
+    invariant every key in keys {
+      any done in 0..at { names.key(listed[done]) == key }
+    }
+
     if not keys.add(names.key(name)) { fail Mistake.duplicate(kind, name) }
     declared.names.add(name)
   }
@@ -56,6 +99,12 @@ fn declare(kind: Kind, listed: [Name]) -> Declared {
   declared
 }
 
-fn Declared.look_up(self, name: Str, used_by: Str) {
+fn Declared.look_up(self, name: Name, used_by: Str) {
   if not @names.has(name) { fail Mistake.unknown(@kind, name, used_by) }
+}
+
+fn Declared.look_up_all(self, used: [Name], used_by: Str) {
+  claim succeeds == every name in used { @names.has(name) }
+
+  for name in used { @look_up(name, used_by) }
 }
