@@ -76,18 +76,59 @@ pub fn Season.listed_members(self, institute: Institute) -> Int {
   @members.count(member => member.institute == institute.name)
 }
 
+pub spec fn Season.has_distinct_institutes(self) -> Bool {
+  @institutes.all_distinct(institute => institute.name)
+}
+
+// `homes` has the position of each member's institute, and no other institute has that name.
+pub spec fn Season.are_homes(self, homes: [Size]) -> Bool {
+  homes.size == @members.size and every member, home in homes {
+    home < @institutes.size and every index, institute in @institutes {
+      (index == home) == (institute.name == @members[member].institute)
+    }
+  }
+}
+
+pub spec fn Season.is_from(self, speaker: Size?, institute: Str) -> Bool {
+  speaker is some(member) and member < @members.size and @members[member].institute == institute
+}
+
+// How many talks these speakers give for the institute at a position.
+pub spec fn Season.talks_held(self, speakers: [Size?], institute: Int) -> Int {
+  if not (0 <= institute < @institutes.size) { return 0 }
+  speakers.count(speaker => @is_from(speaker, @institutes[institute].name))
+}
+
 // Returns positions in `institutes`. The season has to be valid.
 pub fn Season.institute_of_each_member(self) -> List<Size> {
+  claim if @has_distinct_institutes() { @are_homes(result) }
+
   var positions = Map<Text, Size>()
-  for position, institute in @institutes { positions[institute.name] = position }
+  for position, institute in @institutes {
+    invariant every name, found in positions {
+      found < position and @institutes[found].name == name
+    }
+
+    positions[institute.name] = position
+  }
+
   @members.map(member => positions.get(member.institute) else panic("the institute is declared"))
 }
 
 // Counts the talks that these speakers give for each institute. The season has to be valid.
 pub fn Season.talks_of_each_institute(self, speakers: [Size?]) -> List<Int> {
+  claim result.size == @institutes.size
+  claim if @has_distinct_institutes() {
+    every institute, count in result { count == @talks_held(speakers, institute) }
+  }
+
   homes = @institute_of_each_member()
   var counts = List.filled(@institutes.size, 0)
-  for speaker in speakers {
+  for talk, speaker in speakers {
+    invariant if @has_distinct_institutes() {
+      every institute, count in counts { count == @talks_held(speakers[..talk], institute) }
+    }
+
     if speaker is some(member) { counts[homes[member]] += 1 }
   }
 

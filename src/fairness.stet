@@ -1,0 +1,145 @@
+// A plan's total, and the check that no plan which fills as many talks has a higher one.
+//
+// The evidence is a price for each talk, member and institute. No pairing may score more than its
+// three prices, which puts a ceiling on every plan's total. A plan that reaches it is the best.
+import ./guarantees { filled_count, is_allowed, may_give }
+import ./scoring
+import ./season { Season }
+import ./shares { Share }
+
+part proofs/fairness
+
+// The speakers' scores, less what each institute's talks cost.
+pub spec fn total(season: Season, shares: [Share], speakers: [Size?]) -> Int {
+  all_points(season, speakers) - all_costs(season, shares, speakers)
+}
+
+spec fn all_points(season: Season, speakers: [Size?]) -> Int {
+  range_list(0, speakers.size).sum(talk => points_of(season, speakers[talk], talk))
+}
+
+spec fn all_costs(season: Season, shares: [Share], speakers: [Size?]) -> Int {
+  range_list(0, shares.size).sum(institute => {
+    cost_of(season, shares[institute], season.talks_held(speakers, institute))
+  })
+}
+
+// An empty talk has no points.
+pub spec fn points_of(season: Season, speaker: Size?, talk: Int) -> Int {
+  member = speaker else return 0
+  if not (member < season.members.size and 0 <= talk < season.talks.size) { return 0 }
+  scoring.points(season.members[member], season.talks[talk], season.policy, season.as_of)
+}
+
+// What an institute's first `count` talks cost together.
+pub spec fn cost_of(season: Season, share: Share, count: Int) -> Int {
+  if count <= 0 { return 0 }
+  cost_of(season, share, count - 1) + share.exact_cost(count, season.policy.institute_step)
+}
+
+// No plan that fills as many talks has a higher total.
+pub spec fn is_best(season: Season, shares: [Share], speakers: [Size?]) -> Bool {
+  every other: List<Size?> {
+    if is_allowed(season, other) and filled_count(other) == filled_count(speakers) {
+      total(season, shares, other) <= total(season, shares, speakers)
+    }
+  }
+}
+
+pub data Prices {
+  talks: List<Int>,
+  members: List<Int>,
+  institutes: List<Int>,
+  empty_talk: Int,  // The price of each empty talk. No talk is cheaper.
+}
+
+// Whether the prices show that these speakers have the best total.
+pub fn passes_check(season: Season, shares: [Share], speakers: [Size?], prices: Prices) -> Bool {
+  claim if result and season.has_distinct_institutes() and is_allowed(season, speakers) {
+    is_best(season, shares, speakers)
+  }
+
+  if prices.talks.size != season.talks.size
+      or prices.members.size != season.members.size
+      or prices.institutes.size != season.institutes.size
+      or shares.size != season.institutes.size {
+    return false
+  }
+
+  homes = season.institute_of_each_member()
+  passes = check_talks(speakers, prices)
+    and check_members(speakers, prices)
+    and check_institutes(season, shares, speakers, prices)
+    and check_pairings(season, homes, speakers, prices)
+
+  prove if passes and season.has_distinct_institutes() and is_allowed(season, speakers) {
+    is_best(season, shares, speakers)
+  } by {
+    prices_limit_all(season, shares, homes, speakers, prices)
+  }
+
+  passes
+}
+
+fn check_talks(speakers: [Size?], prices: Prices) -> Bool {
+  claim result == talks_are_priced(speakers, prices)
+
+  prices.talks.size == speakers.size and every talk, price in prices.talks {
+    if speakers[talk] is none { price == prices.empty_talk } else { price >= prices.empty_talk }
+  }
+}
+
+// Only a member who has a talk may have a price.
+fn check_members(speakers: [Size?], prices: Prices) -> Bool {
+  claim result == members_are_priced(speakers, prices)
+
+  every member, price in prices.members { price == 0 or (price > 0 and speakers.has(member)) }
+}
+
+// An institute's price is between the costs of its last talk and its next.
+fn check_institutes(season: Season, shares: [Share], speakers: [Size?], prices: Prices) -> Bool {
+  claim if result and season.has_distinct_institutes() {
+    institutes_are_priced(season, shares, speakers, prices)
+  }
+
+  step = season.policy.institute_step
+  for institute, held in season.talks_of_each_institute(speakers) {
+    invariant if season.has_distinct_institutes() {
+      every done in 0..institute { institute_is_priced(season, shares, speakers, prices, done) }
+    }
+
+    price = prices.institutes[institute]
+    if price > shares[institute].cost(held + 1, step) { return false }
+    if held > 0 and price < shares[institute].cost(held, step) { return false }
+  }
+
+  true
+}
+
+// No pairing scores more than its prices, and each one that's chosen scores just that.
+fn check_pairings(season: Season, homes: [Size], speakers: [Size?], prices: Prices) -> Bool {
+  claim if result {
+    pairings_are_priced(season, homes, speakers, prices, season.talks.size)
+  }
+
+  for talk_index, talk in season.talks {
+    invariant pairings_are_priced(season, homes, speakers, prices, talk_index)
+
+    for member_index, member in season.members {
+      invariant every done in 0..member_index {
+        pairing_is_priced(season, homes, speakers, prices, done, talk_index)
+      }
+
+      if not member.can_give(talk) { continue }
+      points = scoring.score(member, talk, season.policy, season.as_of).total()
+      price = prices.talks[talk_index]
+        + prices.members[member_index]
+        + prices.institutes[homes[member_index]]
+      if points > price or (speakers[talk_index] == member_index and points < price) {
+        return false
+      }
+    }
+  }
+
+  true
+}
