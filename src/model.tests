@@ -1,8 +1,8 @@
 // Compares the planner with a slow model, which calls none of its code.
 import time
 import ./planner
-import ./samples { random_season }
-import ./season { Season }
+import ./samples { odd_season, random_season }
+import ./season { Policy, Season }
 
 fn is_eligible(season: Season, who: Int, what: Int) -> Bool {
   member = season.members[who]
@@ -47,7 +47,7 @@ fn institute_cost(season: Season, institute: Str, nth: Int, filled: Int) -> Int 
 }
 
 // The number of talks that are filled, and then the points less the costs.
-fn worth(season: Season, speakers: [Size?]) -> (Int, Int) {
+pub fn worth(season: Season, speakers: [Size?]) -> (Int, Int) {
   filled = speakers.count(speaker => speaker is not none)
   var total = 0, seen = List<Text>()
   for talk, speaker in speakers {
@@ -61,7 +61,7 @@ fn worth(season: Season, speakers: [Size?]) -> (Int, Int) {
   (filled, total)
 }
 
-fn all_plans(season: Season) -> List<List<Size?>> {
+pub fn all_plans(season: Season) -> List<List<Size?>> {
   var plans: List<List<Size?>> = [[]]
   for talk in 0..season.talks.size {
     var longer = List<List<Size?>>()
@@ -88,6 +88,19 @@ test "a small season gets the best of all possible plans" {
     expect plans.has(speakers)
     expect worth(small, speakers) == plans.map(plan => worth(small, plan)).max()
   }
+}
+
+test "a small season gets the best plan under any policy" (seed: u64, policy: Policy) {
+  small = odd_season(seed, 3, 6, policy)
+  expect worth(small, planner.assign(small).speakers)
+    == all_plans(small).map(plan => worth(small, plan)).max()
+}
+
+// The planner panics if its answer fails a check, so this is also a test that it finds the
+// evidence.
+test "a larger season gets a plan under any policy" (seed: u64, policy: Policy) {
+  odd = odd_season(seed, 12, each(10, 40), policy)
+  expect not can_be_improved(odd, planner.assign(odd).speakers)
 }
 
 // Looks, by Bellman-Ford, for a chain of changes that fills as many talks and costs less. Each

@@ -1,5 +1,6 @@
 // The library's entry point: `assign` turns a season into a plan.
 import ./backups
+import ./fairness
 import ./guarantees { filled_count, is_allowed }
 import ./names
 import ./season { Season }
@@ -39,10 +40,22 @@ pub fn assign(season: Season) -> Plan {
     }
   }
 
+  // Nor does one that fills as many have a higher total, with shares of just the filled talks.
+  claim if succeeds {
+    shares.are_fair(season, filled_count(result.speakers), result.shares)
+  }
+
+  claim if succeeds { fairness.is_best(season, result.shares, result.speakers) }
+
   validation.validate(season)
   solution = solver.solve(season)
   if not guarantees.passes_check(season, solution.speakers, solution.contested) {
     panic("the solver's answer breaks a guarantee")
+  }
+
+  divided = shares.divide(season, solution.speakers.count(speaker => speaker is not none))
+  if not fairness.passes_check(season, divided, solution.speakers, solution.prices) {
+    panic("the solver's answer isn't shown to have the best total")
   }
 
   prove every other: List<Size?> {
@@ -53,8 +66,8 @@ pub fn assign(season: Season) -> Plan {
 
   Plan {
     speakers: solution.speakers,
-    backups: backups.choose(season, solution.speakers, solution.shares),
-    shares: solution.shares,
+    backups: backups.choose(season, solution.speakers, divided),
+    shares: divided,
   }
 }
 

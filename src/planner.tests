@@ -79,6 +79,16 @@ test "scores that are over 32 bits apart are refused, and not wrapped" {
   expect assign(extreme) fails solver.TooLarge {}
 }
 
+test "scores that are just within 32 bits of each other are planned" {
+  ann = Member { ..member("Ann"), past_talks: List.filled(65_537, day(0)) }
+  extreme = Season {
+    ..season_of([talk("A"), talk("B", "top")], [ann, member("Bo", "DESY", ["higgs", "top"])]),
+    policy: Policy { past_talk: 65_535 },
+  }
+
+  expect speaker_names(extreme) == ["Ann", "Bo"]
+}
+
 test "with equal scores, each institute gets its share to within a talk" {
   sizes = [200, 90, 50, 25, 15, 8, 5, 3, 2, 1, 1]
   var members = List<Member>()

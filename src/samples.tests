@@ -66,3 +66,20 @@ fn random_period(edit rng: random.Rng, longest: Int) -> Period {
   from = rng.below(8)
   days(from, from + rng.below(longest))
 }
+
+// A season under any policy, in which many members tie, and many past talks are recent or to come.
+pub fn odd_season(seed: u64, talk_count: Size, member_count: Size, policy: Policy) -> Season {
+  var odd = random_season(seed, talk_count, member_count), rng = random.new(~seed)
+  odd.policy = policy
+  for edit each_member in odd.members {
+    each_member.service_months = Months.units([0, 0, 1, 120_000][rng.below(4)])
+    each_member.past_talks = List.filled(rng.below(3), day([2_000_000, 0, -1, -400][rng.below(4)]))
+    if rng.below(2) == 0 { each_member.available = [days(0, 365)] }
+  }
+
+  for edit institute in odd.institutes {
+    if rng.below(8) == 0 { institute.membership = u32.max_value() }
+  }
+
+  odd
+}

@@ -6,6 +6,7 @@
 // costs less the better they score. An institute has an edge to the sink for its first talk, a
 // dearer one for its second, and so on. The flow is as large as it can be, whatever that costs.
 import graph
+import ./fairness { Prices }
 import ./lottery
 import ./scoring
 import ./season { Season }
@@ -14,7 +15,7 @@ import ./shares { Share }
 pub data Solution {
   speakers: List<Size?>,
   contested: List<Bool>,  // The evidence that no more can be filled, for `guarantees` to check.
-  shares: List<Share>,
+  prices: Prices,         // The evidence that the total is the best, for `fairness` to check.
 }
 
 // The flow library counts costs in 32 bits, and has room for 2^30 edges.
@@ -45,7 +46,12 @@ pub fn solve(season: Season) -> Solution {
   Solution {
     speakers: talks.places.map(place => drawn.speakers[place].map(member => members.items[member])),
     contested: talks.places.map(place => drawn.contested[place]),
-    shares: institutes.places.map(place => drawn.shares[place]),
+    prices: Prices {
+      talks: talks.places.map(place => drawn.prices.talks[place]),
+      members: members.places.map(place => drawn.prices.members[place]),
+      institutes: institutes.places.map(place => drawn.prices.institutes[place]),
+      empty_talk: drawn.prices.empty_talk,
+    },
   }
 }
 
@@ -82,7 +88,80 @@ fn solve_in_order(season: Season) -> Solution {
     if flow.edge_flows[edge] > 0 { speakers[pairing.talk] = pairing.member }
   }
 
-  Solution { speakers, contested: copy flow.is_source_side[..season.talks.size], shares: divided }
+  prices = find_prices(season, pairings, divided, speakers)
+  Solution { speakers, contested: copy flow.is_source_side[..season.talks.size], prices }
+}
+
+// The flow library doesn't return prices, so they're read from each node's distance in the network
+// of changes that could be made to the plan. If the plan isn't the best, no prices pass the check.
+fn find_prices(season: Season, pairings: [Pairing], divided: [Share], speakers: [Size?]) -> Prices {
+  homes = season.institute_of_each_member()
+  first_member = season.talks.size
+  first_institute = first_member + season.members.size
+  source = first_institute + season.institutes.size
+  sink = source + 1
+
+  var changes = List<Change>(), is_speaking = List.filled(season.members.size, false)
+  for talk, speaker in speakers {
+    changes.push(if speaker is none { (source, talk, 0) } else { (talk, source, 0) })
+  }
+
+  for pairing in pairings {
+    node = first_member + pairing.member
+    changes.push((pairing.talk, node, -pairing.points))
+    if speakers[pairing.talk] == pairing.member {
+      changes.push((node, pairing.talk, pairing.points))
+      is_speaking[pairing.member] = true
+    }
+  }
+
+  for member, home in homes {
+    node = first_member + member
+    institute = first_institute + home
+    changes.push(if is_speaking[member] { (institute, node, 0) } else { (node, institute, 0) })
+  }
+
+  step = season.policy.institute_step
+  for institute, held in season.talks_of_each_institute(speakers) {
+    node = first_institute + institute
+    changes.push((node, sink, divided[institute].cost(held + 1, step)))
+    if held > 0 {
+      changes.push((sink, node, -divided[institute].cost(held, step)))
+    }
+  }
+
+  distances = lowest_distances(sink + 1, changes)
+  Prices {
+    talks: distances[..first_member].map(
+      distance => max(distance, distances[source]) - distances[sink]
+    ),
+    members: List.filled_by(homes.size, member => {
+      max(distances[first_institute + homes[member]] - distances[first_member + member], 0)
+    }),
+    institutes: distances[first_institute..source].map(distance => distances[sink] - distance),
+    empty_talk: distances[source] - distances[sink],
+  }
+}
+
+// An edge from one node to another, and its cost.
+type Change = (Int, Int, Int)
+
+// Bellman-Ford, from all nodes at once. The graph library's version only takes costs of 32 bits.
+fn lowest_distances(node_count: Size, changes: [Change]) -> List<Int> {
+  var distances = List.filled(node_count, 0)
+  for _ in 0..node_count {
+    var is_settled = true
+    for (from, to, cost) in changes {
+      if distances[from] + cost < distances[to] {
+        distances[to] = distances[from] + cost
+        is_settled = false
+      }
+    }
+
+    if is_settled { break }
+  }
+
+  distances
 }
 
 fn eligible_pairings(season: Season) -> List<Pairing> {
