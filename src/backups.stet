@@ -1,4 +1,5 @@
 // Ranks the members who could step in if a speaker withdraws.
+import ./fairness
 import ./guarantees { may_give }
 import ./lottery
 import ./scoring
@@ -12,10 +13,61 @@ pub spec fn are_allowed(season: Season, speakers: [Size?], backups: [List<Size>]
   }
 }
 
+pub spec fn are_best(
+  season: Season,
+  shares: [Share],
+  speakers: [Size?],
+  backups: [List<Size>],
+) -> Bool {
+  every talk, members in backups { are_best_for(season, shares, speakers, talk, members) }
+}
+
+// The list has nobody twice, and is in order. A member who could step in is only left out if the
+// list is full, and nobody on it is a worse replacement.
+spec fn are_best_for(
+  season: Season,
+  shares: [Share],
+  speakers: [Size?],
+  talk: Int,
+  listed: [Size],
+) -> Bool {
+  listed.size <= season.policy.backups
+    and listed.all_distinct(member => member)
+    and listed.sorted(
+      (a, b) => total_with(season, shares, speakers, talk, a)
+        > total_with(season, shares, speakers, talk, b)
+    )
+    and every member in 0..season.members.size {
+      if may_give(season, member, talk) and not speakers.has(member) and not listed.has(member) {
+        listed.size == season.policy.backups and every backup in listed {
+          total_with(season, shares, speakers, talk, backup)
+            >= total_with(season, shares, speakers, talk, member)
+        }
+      }
+    }
+}
+
+// The plan's total if this member gave the talk instead, and nothing else changed.
+pub spec fn total_with(
+  season: Season,
+  shares: [Share],
+  speakers: [Size?],
+  talk: Int,
+  member: Size?,
+) -> Int {
+  opaque
+
+  if not (0 <= talk < speakers.size) { return 0 }
+  fairness.total(season, shares, speakers.with_item_at(talk, member))
+}
+
 // Returns each talk's backups, best first. The best is the one who would leave the highest total if
 // they replaced the speaker, and nothing else changed. The season has to be valid.
 pub fn choose(season: Season, speakers: [Size?], shares: [Share]) -> List<List<Size>> {
+  proved require season.has_distinct_institutes(), shares.size == season.institutes.size
+
   claim are_allowed(season, speakers, result)
+  claim are_best(season, shares, speakers, result)
 
   homes = season.institute_of_each_member()
   held = season.talks_of_each_institute(speakers)
@@ -23,25 +75,151 @@ pub fn choose(season: Season, speakers: [Size?], shares: [Share]) -> List<List<S
   free = by_lot.filter(member => not speakers.has(member))
 
   var backups = List<List<Size>>()
-  for index, talk in season.talks {
-    invariant backups.size == index
+  for talk in 0..season.talks.size {
+    invariant backups.size == talk
     invariant every done, members in backups {
       every member in members { may_give(season, member, done) and not speakers.has(member) }
     }
 
-    vacated = speakers[index].map(speaker => homes[speaker])
-    var ranked = free.filter(member => season.members[member].can_give(talk)).map(member => {
-      home = homes[member]
-      nth = if vacated == home { held[home] } else { held[home] + 1 }
-      points = scoring.score(season.members[member], talk, season.policy, season.as_of).total()
-      Candidate { member, worth: points - shares[home].cost(nth, season.policy.institute_step) }
-    })
+    invariant are_best(season, shares, speakers, backups)
 
-    ranked.sort_by_int(candidate => -candidate.worth)
-    backups.push(ranked.first_items(season.policy.backups).map(candidate => candidate.member))
+    found = candidates(season, speakers, shares, homes, held, free, talk)
+    spec eligible = found
+    best = best_few(found, season.policy.backups)
+    listed = best.map(candidate => candidate.member)
+    spec emptied = total_with(season, shares, speakers, talk, none)
+    prove every at, member in listed {
+      total_with(season, shares, speakers, talk, member) == emptied + best[at].worth
+    }
+
+    prove every candidate in eligible {
+      listed.has(candidate.member)
+        or (listed.size == season.policy.backups and every backup in listed {
+          total_with(season, shares, speakers, talk, backup)
+            >= total_with(season, shares, speakers, talk, candidate.member)
+        })
+    }
+
+    prove every member in 0..season.members.size {
+      if not speakers.has(member) { free.has(member) }
+    }
+
+    prove are_best_for(season, shares, speakers, talk, listed)
+    backups.push(listed)
   }
 
   backups
 }
 
-type Candidate { member: Size, worth: Int }
+// `worth` is what the member would add to the total, if the talk were empty.
+type Candidate { member: Size, worth: Int } where worth > Int.min_value()  // It can be negated.
+
+// Those of the `free` members who can give the talk, in the same order.
+fn candidates(
+  season: Season,
+  speakers: [Size?],
+  shares: [Share],
+  homes: [Size],
+  held: [Int],
+  free: [Size],
+  talk: Size,
+) -> List<Candidate> {
+  proved require season.are_homes(homes),
+    shares.size == season.institutes.size,
+    talk < season.talks.size
+  proved require every institute, count in held { count == season.talks_held(speakers, institute) }
+  proved require free.all_distinct(member => member)
+
+  claim result.all_distinct(candidate => candidate.member)
+  claim every member in free {
+    if may_give(season, member, talk) {
+      any candidate in result { candidate.member == member }
+    }
+  }
+
+  claim every candidate in result {
+    free.has(candidate.member)
+      and may_give(season, candidate.member, talk)
+      and candidate.worth
+        == total_with(season, shares, speakers, talk, candidate.member)
+          - total_with(season, shares, speakers, talk, none)
+  }
+
+  vacated = speakers[talk].map(speaker => homes[speaker])
+  var found = List<Candidate>()
+  for at, member in free {
+    invariant found.all_distinct(candidate => candidate.member)
+    invariant every done in 0..at {
+      if may_give(season, free[done], talk) {
+        any candidate in found { candidate.member == free[done] }
+      }
+    }
+
+    invariant every candidate in found {
+      any done in 0..at { free[done] == candidate.member }
+    }
+
+    invariant every candidate in found {
+      may_give(season, candidate.member, talk)
+        and candidate.worth
+          == total_with(season, shares, speakers, talk, candidate.member)
+            - total_with(season, shares, speakers, talk, none)
+    }
+
+    if not season.members[member].can_give(season.talks[talk]) { continue }
+    home = homes[member]
+    nth = if vacated == home { held[home] } else { held[home] + 1 }
+    points =
+      scoring.score(season.members[member], season.talks[talk], season.policy, season.as_of).total()
+    worth = points - shares[home].cost(nth, season.policy.institute_step)
+    proof worth_of_replacement(season, shares, homes, speakers, talk, member)
+    found.push(Candidate { member, worth })
+  }
+
+  found
+}
+
+// Returns the best `count` candidates, best first. Those who tie stay in their order.
+fn best_few(take found: List<Candidate>, count: Size) -> List<Candidate> {
+  claim result.size <= count, result.sorted((a, b) => a.worth > b.worth)
+  claim every candidate in result { (old found).has(candidate) }
+  claim if (old found).all_distinct(candidate => candidate.member) {
+    result.all_distinct(candidate => candidate.member)
+  }
+
+  claim every candidate in old found {
+    result.has(candidate)
+      or (result.size == count and every better in result { better.worth >= candidate.worth })
+  }
+
+  found.sort_by_int(candidate => -candidate.worth)
+  found.truncate(count)
+  found
+}
+
+proof fn worth_of_replacement(
+  season: Season,
+  shares: [Share],
+  homes: [Size],
+  speakers: [Size?],
+  talk: Size,
+  member: Size,
+) {
+  require season.are_homes(homes), shares.size == season.institutes.size
+  require talk < speakers.size, member < season.members.size
+
+  spec home = homes[member]
+  spec keeps_its_talk =
+    speakers[talk] is some(speaker) and speaker < homes.size and homes[speaker] == home
+  spec nth = season.talks_held(speakers, home) + if keeps_its_talk { 0 } else { 1 }
+
+  claim total_with(season, shares, speakers, talk, member)
+      - total_with(season, shares, speakers, talk, none)
+    == fairness.points_of(season, member, talk)
+      - shares[home].exact_cost(nth, season.policy.institute_step)
+
+  emptied = speakers.with_item_at(talk, none)
+  fairness.a_further_talk_is_charged(season, shares, homes, emptied, talk, member)
+  prove emptied.with_item_at(talk, member) == speakers.with_item_at(talk, member)
+  prove season.talks_held(emptied, home) + 1 == nth
+}

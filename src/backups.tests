@@ -17,6 +17,16 @@ test "speakers don't back each other up, but one member may back up two talks" {
     == [[2], [2]]
 }
 
+test "the list stops at the policy's limit, or when nobody else could step in" {
+  members = List.filled_by(4, index => Member { ..member("{index}"), job_hunting: index == 0 })
+  var four = season_of([talk("A")], members)
+  for (limit, listed) in [(0, 0), (2, 2), (3, 3), (65_535, 3)] {
+    four.policy.backups = u16(limit)
+    backups = planner.assign(four).backups[0]
+    expect backups.size == listed and Set.of(backups).size == listed and not backups.has(0)
+  }
+}
+
 test "tied backups are in the same order however they're listed" {
   members = List.filled_by(6, index => member("{index}"))
   forward = planner.assign(season_of([talk("A")], members)).backups[0]

@@ -143,3 +143,42 @@ fn check_pairings(season: Season, homes: [Size], speakers: [Size?], prices: Pric
 
   true
 }
+
+// What a member adds to the total by filling an empty talk: their score, less the cost of a further
+// talk for their institute.
+pub proof fn a_further_talk_is_charged(
+  season: Season,
+  shares: [Share],
+  homes: [Size],
+  speakers: [Size?],
+  talk: Size,
+  member: Size,
+) {
+  require season.are_homes(homes), shares.size == season.institutes.size
+  require talk < speakers.size, speakers[talk] is none, member < season.members.size
+
+  spec home = homes[member]
+  spec filled = speakers.with_item_at(talk, member)
+
+  claim total(season, shares, filled) - total(season, shares, speakers)
+    == points_of(season, member, talk)
+      - shares[home].exact_cost(season.talks_held(speakers, home) + 1, season.policy.institute_step)
+
+  sum_differs_at(
+    range_list(0, speakers.size),
+    talk,
+    at => points_of(season, filled[at], at),
+    at => points_of(season, speakers[at], at),
+  )
+  prove every institute in 0..shares.size {
+    season.talks_held(filled, institute)
+      == season.talks_held(speakers, institute) + Int(institute == home)
+  }
+
+  sum_differs_at(
+    range_list(0, shares.size),
+    home,
+    at => cost_of(season, shares[at], season.talks_held(filled, at)),
+    at => cost_of(season, shares[at], season.talks_held(speakers, at)),
+  )
+}

@@ -9,6 +9,11 @@ pub data Draw { items: List<Size>, places: List<Size> }
 // A name's lot depends only on the date, so anyone can repeat the draw, and each season has its
 // own.
 pub fn draw(names: [Text], as_of: Date) -> Draw {
+  // Each item draws just one place.
+  claim result.items.all_distinct(item => item)
+  claim every item in result.items { item < names.size }
+  claim every item in 0..names.size { result.items.has(item) }
+
   lots = names.map(name => sha256.sha256("{as_of} {name}"))
   var items = List<Size>.filled_by(names.size, item => item)
   items.sort_with((a, b) => lots[a][..] < lots[b][..])

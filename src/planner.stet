@@ -21,6 +21,9 @@ pub fn assign(season: Season) -> Plan {
   claim (fails validation.Mistake) == not validation.is_valid(season)
   claim if succeeds { is_allowed(season, result.speakers) }
   claim if succeeds { backups.are_allowed(season, result.speakers, result.backups) }
+  claim if succeeds {
+    backups.are_best(season, result.shares, result.speakers, result.backups)
+  }
 
   // Nobody gets a second talk by being listed again.
   claim if succeeds {
