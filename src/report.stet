@@ -2,10 +2,12 @@
 import json { Json }
 import unicode
 import ./dates { Period }
+import ./names
 import ./planner { Plan }
 import ./scoring { Score }
-import ./season { Member, Season, Talk }
+import ./season { Season, Talk }
 import ./shares { Talks }
+import ./validation
 
 pub data Report is Json { talks: List<Slot>, institutes: List<Comparison> }
 
@@ -22,35 +24,150 @@ pub data Comparison {
 
 Slot is Json { writes_null = true }
 
-// The plan has to be the one for this season. Talks and institutes stay in the season's order.
-pub fn describe(season: Season, plan: Plan) -> Report {
-  held = season.talks_of_each_institute(plan.speakers)
-  Report {
-    talks: List.filled_by(season.talks.size, index => {
-      talk = season.talks[index]
-      Slot {
-        talk: talk.name,
-        dates: talk.dates,
-        speaker: plan.speakers[index].map(member => choice(season, season.members[member], talk)),
-        backups: plan.backups[index].map(member => choice(season, season.members[member], talk)),
-      }
-    }),
-    institutes: List.filled_by(season.institutes.size, index => {
-      share = plan.shares[index]
-      Comparison {
-        institute: season.institutes[index].name,
-        membership: share.membership,
-        fair_share: share.fair,
-        talks: held[index],
-        difference: Talks.units(held[index] * 100) - share.fair,
-      }
-    }),
+// The report has a slot for each talk, which names the plan's speaker and backups for it.
+pub spec fn Report.names_the_plan(self, season: Season, plan: Plan) -> Bool {
+  @talks.size == season.talks.size and every talk, slot in @talks {
+    talk < min(plan.speakers.size, plan.backups.size)
+      and slot.is_of(season, season.talks[talk], plan.speakers[talk], plan.backups[talk])
   }
 }
 
-fn choice(season: Season, member: Member, talk: Talk) -> Choice {
+spec fn Slot.is_of(self, season: Season, talk: Talk, speaker: Size?, backups: [Size]) -> Bool {
+  @talk == talk.name
+    and @dates == talk.dates
+    and (@speaker is none) == (speaker is none)
+    and (if @speaker is some(shown) and speaker is some(member) {
+      shown.is_of(season, member, talk)
+    })
+    and @backups.size == backups.size
+    and every rank, shown in @backups { shown.is_of(season, backups[rank], talk) }
+}
+
+spec fn Choice.is_of(self, season: Season, member: Int, talk: Talk) -> Bool {
+  0 <= member < season.members.size
+    and @name == season.members[member].name
+    and @institute == season.members[member].institute
+    and @points == scoring.points(season.members[member], talk, season.policy, season.as_of)
+    and @score.adds_up_to(@points)
+}
+
+// The report has a row for each institute, with its share in the plan.
+pub spec fn Report.shows_the_shares(self, season: Season, plan: Plan) -> Bool {
+  @institutes.size == season.institutes.size and every institute, row in @institutes {
+    institute < plan.shares.size
+      and row.institute == season.institutes[institute].name
+      and row.membership == plan.shares[institute].membership
+      and row.fair_share == plan.shares[institute].fair
+      and row.difference.units == 100 * row.talks - row.fair_share.units
+  }
+}
+
+// A reader who counts an institute's speakers gets the number in its row.
+pub spec fn Report.counts_its_speakers(self) -> Bool {
+  every row in @institutes {
+    row.talks == @talks.count(slot => slot.is_given_by(row.institute))
+  }
+}
+
+spec fn Slot.is_given_by(self, institute: Str) -> Bool {
+  @speaker is some(speaker) and speaker.institute == institute
+}
+
+// The plan has to be the one for this season. Talks and institutes stay in the season's order.
+pub fn describe(season: Season, plan: Plan) -> Report {
+  claim result.names_the_plan(season, plan), result.shows_the_shares(season, plan)
+  claim if season.has_distinct_institutes() and plan.speakers.size == season.talks.size {
+    result.counts_its_speakers()
+  }
+
+  held = season.talks_of_each_institute(plan.speakers)
+  talks = List.filled_by(season.talks.size, index => {
+    slot_of(season, season.talks[index], plan.speakers[index], plan.backups[index])
+  })
+
+  institutes = List.filled_by(season.institutes.size, index => {
+    share = plan.shares[index]
+    Comparison {
+      institute: season.institutes[index].name,
+      membership: share.membership,
+      fair_share: share.fair,
+      talks: held[index],
+      difference: Talks.units(held[index] * 100) - share.fair,
+    }
+  })
+
+  prove every institute in season.institutes {
+    if plan.speakers.size == talks.size {
+      talks.count(slot => slot.is_given_by(institute.name))
+        == plan.speakers.count(speaker => season.is_from(speaker, institute.name))
+    }
+  } by {
+    counts_agree(season, plan.speakers, talks, institute.name)
+  }
+
+  Report { talks, institutes }
+}
+
+proof fn counts_agree(season: Season, speakers: [Size?], slots: [Slot], institute: Str) {
+  require speakers.size == slots.size
+  require every talk, slot in slots {
+    slot.is_given_by(institute) == season.is_from(speakers[talk], institute)
+  }
+
+  claim slots.count(slot => slot.is_given_by(institute))
+    == speakers.count(speaker => season.is_from(speaker, institute))
+
+  if slots.size > 0 {
+    counts_agree(season, speakers[..slots.size - 1], slots[..slots.size - 1], institute)
+  }
+}
+
+fn slot_of(season: Season, talk: Talk, speaker: Size?, backups: [Size]) -> Slot {
+  claim result.is_of(season, talk, speaker, backups)
+
+  Slot {
+    talk: talk.name,
+    dates: talk.dates,
+    speaker: speaker.map(member => choice(season, member, talk)),
+    backups: backups.map(member => choice(season, member, talk)),
+  }
+}
+
+fn choice(season: Season, position: Size, talk: Talk) -> Choice {
+  claim result.is_of(season, position, talk)
+
+  member = season.members[position]
   score = scoring.score(member, talk, season.policy, season.as_of)
   Choice { name: member.name, institute: member.institute, points: score.total(), score }
+}
+
+// No speaker's name appears again, whether for another talk or as a backup.
+pub spec fn Report.names_each_speaker_once(self) -> Bool {
+  every talk, slot in @talks {
+    every other, other_slot in @talks {
+      if slot.speaker is some(speaker) {
+        (if other != talk and other_slot.speaker is some(rival) { rival.differs_from(speaker) })
+          and every backup in other_slot.backups { backup.differs_from(speaker) }
+      }
+    }
+  }
+}
+
+spec fn Choice.differs_from(self, other: Choice) -> Bool {
+  names.key(@name) != names.key(other.name)
+}
+
+// What the committee reads of the planner's own plan adds up, and asks nobody to speak twice.
+pub proof fn the_report_keeps_the_rules(season: Season) {
+  claim if planner.assign(season) returns plan and describe(season, plan) returns report {
+    report.counts_its_speakers() and report.names_each_speaker_once()
+  }
+
+  if planner.assign(season) returns plan and describe(season, plan) returns report {
+    prove validation.is_valid(season)
+    validation.names_differ(season)
+    prove report.names_the_plan(season, plan)
+  }
 }
 
 pub fn Report.tables(self) -> Text {

@@ -1,5 +1,6 @@
 import ./planner
 import ./samples { member, random_season, season_of, talk }
+import ./season { Member }
 
 fn report_on(season: Season) -> Report { describe(season, planner.assign(season)) }
 

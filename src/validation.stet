@@ -41,6 +41,17 @@ spec fn counts_its_members(season: Season, institute: Institute) -> Bool {
   if institute.membership is some(count) { count >= season.listed_members(institute) }
 }
 
+pub proof fn names_differ(season: Season) {
+  require is_valid(season)
+
+  claim season.has_distinct_institutes()
+  claim every one, member in season.members {
+    every other, namesake in season.members {
+      if one != other { names.key(member.name) != names.key(namesake.name) }
+    }
+  }
+}
+
 // Fails with the first mistake that it finds.
 pub fn validate(season: Season) {
   claim succeeds == is_valid(season)
