@@ -182,3 +182,34 @@ pub proof fn a_further_talk_is_charged(
     at => cost_of(season, shares[at], season.talks_held(speakers, at)),
   )
 }
+
+// I never go without a talk that I could give, while a colleague with a lower score gives it.
+pub proof fn a_stronger_colleague_is_not_passed_over(
+  season: Season,
+  shares: [Share],
+  speakers: List<Size?>,
+  talk: Size,
+  me: Size,
+) {
+  require is_allowed(season, speakers), is_best(season, shares, speakers)
+  require may_give(season, me, talk), not speakers.has(me)
+  require season.is_from(speakers[talk], season.members[me].institute)
+
+  claim points_of(season, speakers[talk], talk) >= points_of(season, me, talk)
+
+  swapped = speakers.with_item_at(talk, me)
+  prove is_allowed(season, swapped)
+  prove filled_count(swapped) == filled_count(speakers)
+  prove total(season, shares, swapped) <= total(season, shares, speakers)
+  prove every institute in 0..shares.size {
+    season.talks_held(swapped, institute) == season.talks_held(speakers, institute)
+  }
+
+  prove all_costs(season, shares, swapped) == all_costs(season, shares, speakers)
+  sum_differs_at(
+    range_list(0, speakers.size),
+    talk,
+    at => points_of(season, swapped[at], at),
+    at => points_of(season, speakers[at], at),
+  )
+}

@@ -1,5 +1,5 @@
 import random
-import ./samples { day, days, member, season_of, talk }
+import ./samples { day, days, member, odd_season, season_of, talk }
 import ./season { Institute, Member, Months, Name, Policy }
 
 fn speaker_names(season: Season) -> List<Text> {
@@ -30,6 +30,23 @@ test "the member whose talk was longer ago wins" {
   ann = Member { ..member("Ann"), past_talks: [day(-30)] }
   bo = Member { ..member("Bo"), past_talks: [day(-900)] }
   expect speaker_names(season_of([talk("A")], [ann, bo])) == ["Bo"]
+}
+
+test "no speaker would go without if their past talks were longer ago" (
+  seed: u64,
+  policy: Policy,
+  older_by: u16,
+) {
+  odd = odd_season(seed, 4, 12, policy)
+  for speaker in assign(odd).speakers {
+    who = speaker else continue
+    var rested = copy odd
+    for edit given in rested.members[who].past_talks {
+      given = given.plus_days(-Int(older_by)) else panic("a test's days are in the calendar")
+    }
+
+    expect assign(rested).speakers.has(who)
+  }
 }
 
 test "a talk is filled by a reshuffle, however many points that loses" {

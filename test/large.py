@@ -1,10 +1,12 @@
 #!/usr/bin/env python3
 # Plans a season of real size and one ten times larger with the built program, and checks the
 # spec's rules on what it prints. To time another size, pass the numbers of talks and members.
+import collections
 import datetime
 import json
 import os
 import random
+import re
 import subprocess
 import sys
 import time
@@ -71,7 +73,11 @@ def check(season, plan):
     empty = [index for index, slot in enumerate(slots) if not slot["speaker"]]
     assert len(talk_of) + len(empty) == len(slots), "someone speaks twice"
     assert all(name in eligible[index] for name, index in talk_of.items())
-    assert sum(row["talks"] for row in plan["institutes"]) == len(talk_of)
+    homes = {member["name"]: member["institute"] for member in season["members"]}
+    held = collections.Counter(homes[name] for name in talk_of)
+    assert [(row["institute"], row["talks"]) for row in plan["institutes"]] == [
+        (institute["name"], held[institute["name"]]) for institute in season["institutes"]
+    ]
     for slot, names in zip(slots, eligible):
         free = names - talk_of.keys()
         backups = {backup["name"] for backup in slot["backups"]}
@@ -88,6 +94,28 @@ def check(season, plan):
     return len(talk_of)
 
 
+# The tables that the committee reads have to say what the JSON does, cell for cell.
+def check_tables(plan, printed):
+    summary, talks, institutes = (
+        [re.split(" {2,}", line) for line in part.splitlines()] for part in printed.split("\n\n")
+    )
+    slots = plan["talks"]
+    assert summary == [[f"Filled {sum(1 for slot in slots if slot['speaker'])} of {len(slots)} talks."]]
+    assert talks[1:] == [[slot["talk"], slot["dates"]["from"], *speaker_cells(slot)] for slot in slots]
+    assert [[name, *map(float, numbers)] for name, *numbers in institutes[1:]] == [
+        [row[field] for field in ("institute", "membership", "fair_share", "talks", "difference")]
+        for row in plan["institutes"]
+    ]
+
+
+def speaker_cells(slot):
+    speaker = slot["speaker"]
+    if not speaker:
+        return ["(empty)"]
+    backups = "; ".join(backup["name"] for backup in slot["backups"])
+    return [speaker["name"], speaker["institute"], str(speaker["points"]), backups or "-"]
+
+
 sizes = [tuple(map(int, sys.argv[1:]))] if sys.argv[1:] else [(40, 400), (400, 4000)]
 for talk_count, member_count in sizes:
     season = make_season(talk_count, member_count)
@@ -96,4 +124,5 @@ for talk_count, member_count in sizes:
     output = subprocess.check_output([os.environ["PROGRAM"], "--json"], input=text)
     seconds = time.monotonic() - start
     filled = check(season, json.loads(output))
+    check_tables(json.loads(output), subprocess.check_output([os.environ["PROGRAM"]], input=text).decode())
     print(f"filled {filled} of {talk_count} talks from {member_count} members in {seconds:.2f} s")
