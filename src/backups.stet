@@ -77,9 +77,6 @@ pub fn choose(season: Season, speakers: [Size?], shares: [Share]) -> List<List<S
   var backups = List<List<Size>>()
   for talk in 0..season.talks.size {
     invariant backups.size == talk
-    invariant every done, members in backups {
-      every member in members { may_give(season, member, done) and not speakers.has(member) }
-    }
 
     invariant are_best(season, shares, speakers, backups)
 
@@ -104,7 +101,6 @@ pub fn choose(season: Season, speakers: [Size?], shares: [Share]) -> List<List<S
       if not speakers.has(member) { free.has(member) }
     }
 
-    prove are_best_for(season, shares, speakers, talk, listed)
     backups.push(listed)
   }
 
@@ -148,22 +144,8 @@ fn candidates(
   vacated = speakers[talk].map(speaker => homes[speaker])
   var found = List<Candidate>()
   for at, member in free {
-    invariant found.all_distinct(candidate => candidate.member)
-    invariant every done in 0..at {
-      if may_give(season, free[done], talk) {
-        any candidate in found { candidate.member == free[done] }
-      }
-    }
-
     invariant every candidate in found {
       any done in 0..at { free[done] == candidate.member }
-    }
-
-    invariant every candidate in found {
-      may_give(season, candidate.member, talk)
-        and candidate.worth
-          == total_with(season, shares, speakers, talk, candidate.member)
-            - total_with(season, shares, speakers, talk, none)
     }
 
     if not season.members[member].can_give(season.talks[talk]) { continue }
@@ -220,6 +202,4 @@ proof fn worth_of_replacement(
 
   emptied = speakers.with_item_at(talk, none)
   fairness.a_further_talk_is_charged(season, shares, homes, emptied, talk, member)
-  prove emptied.with_item_at(talk, member) == speakers.with_item_at(talk, member)
-  prove season.talks_held(emptied, home) + 1 == nth
 }

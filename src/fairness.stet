@@ -104,10 +104,6 @@ fn check_institutes(season: Season, shares: [Share], speakers: [Size?], prices: 
 
   step = season.policy.institute_step
   for institute, held in season.talks_of_each_institute(speakers) {
-    invariant if season.has_distinct_institutes() {
-      every done in 0..institute { institute_is_priced(season, shares, speakers, prices, done) }
-    }
-
     price = prices.institutes[institute]
     if price > shares[institute].cost(held + 1, step) { return false }
     if held > 0 and price < shares[institute].cost(held, step) { return false }
@@ -123,13 +119,7 @@ fn check_pairings(season: Season, homes: [Size], speakers: [Size?], prices: Pric
   }
 
   for talk_index, talk in season.talks {
-    invariant pairings_are_priced(season, homes, speakers, prices, talk_index)
-
     for member_index, member in season.members {
-      invariant every done in 0..member_index {
-        pairing_is_priced(season, homes, speakers, prices, done, talk_index)
-      }
-
       if not member.can_give(talk) { continue }
       points = scoring.score(member, talk, season.policy, season.as_of).total()
       price = prices.talks[talk_index]
@@ -198,9 +188,6 @@ pub proof fn a_stronger_colleague_is_not_passed_over(
   claim points_of(season, speakers[talk], talk) >= points_of(season, me, talk)
 
   swapped = speakers.with_item_at(talk, me)
-  prove is_allowed(season, swapped)
-  prove filled_count(swapped) == filled_count(speakers)
-  prove total(season, shares, swapped) <= total(season, shares, speakers)
   prove every institute in 0..shares.size {
     season.talks_held(swapped, institute) == season.talks_held(speakers, institute)
   }

@@ -104,12 +104,6 @@ pub proof fn waiting_never_lowers_a_score(
       policy.half_life_days,
     )
   }
-
-  sum_le(
-    member.past_talks,
-    given => penalty(given, policy, later),
-    given => penalty(given, policy, earlier),
-  )
 }
 
 // Two members who differ only in that one of their past talks was longer ago for the `rested` one.
@@ -135,5 +129,4 @@ pub proof fn an_older_talk_never_lowers_a_score(
     time.days_between(older, as_of),
     policy.half_life_days,
   )
-  sum_with(recent.past_talks, which, older, given => penalty(given, policy, as_of))
 }

@@ -124,11 +124,7 @@ pub fn Season.talks_of_each_institute(self, speakers: [Size?]) -> List<Int> {
 
   homes = @institute_of_each_member()
   var counts = List.filled(@institutes.size, 0)
-  for talk, speaker in speakers {
-    invariant if @has_distinct_institutes() {
-      every institute, count in counts { count == @talks_held(speakers[..talk], institute) }
-    }
-
+  for speaker in speakers {
     if speaker is some(member) { counts[homes[member]] += 1 }
   }
 

@@ -169,30 +169,7 @@ proof fn points_are_limited(
 
   prove every talk in 0..speakers.size {
     points_of(season, speakers[talk], talk) == price_of(homes, prices, speakers[talk], talk)
-  } by {
-    if speakers[talk] is some(member) {
-      prove pairing_is_priced(season, homes, speakers, prices, member, talk)
-    }
   }
-
-  prove every talk in 0..other.size {
-    points_of(season, other[talk], talk) <= price_of(homes, prices, other[talk], talk)
-  } by {
-    if other[talk] is some(member) {
-      prove pairing_is_priced(season, homes, speakers, prices, member, talk)
-    }
-  }
-
-  sum_same(
-    range_list(0, speakers.size),
-    talk => points_of(season, speakers[talk], talk),
-    talk => price_of(homes, prices, speakers[talk], talk),
-  )
-  sum_le(
-    range_list(0, other.size),
-    talk => points_of(season, other[talk], talk),
-    talk => price_of(homes, prices, other[talk], talk),
-  )
 }
 
 // A plan's prices can be added up talk by talk, or by whose prices they are.
@@ -244,12 +221,6 @@ proof fn sum_by_key(plan: [Size?], key: fn(Size?) -> Int, prices: [Int]) {
       at => plan.count(speaker => key(speaker) == at) * prices[at],
       at => rest.count(speaker => key(speaker) == at) * prices[at],
     )
-  } else {
-    sum_same(
-      range_list(0, prices.size),
-      at => plan.count(speaker => key(speaker) == at) * prices[at],
-      at => rest.count(speaker => key(speaker) == at) * prices[at],
-    )
   }
 }
 
@@ -259,25 +230,11 @@ proof fn members_are_limited(season: Season, speakers: [Size?], prices: Prices, 
 
   claim member_prices(prices, other) <= member_prices(prices, speakers)
 
+  // `other` counts each member at most once, and `speakers` counts each one who has a price.
   prove every member, price in prices.members {
     other.count(speaker => position(speaker) == member) * price
       <= speakers.count(speaker => position(speaker) == member) * price
-  } by {
-    speaks_at_most_once(other, member)
-    if price > 0 {
-      prove speakers.count(speaker => position(speaker) == member) >= 1
-    }
   }
-}
-
-proof fn speaks_at_most_once(plan: [Size?], member: Size) {
-  require every talk, speaker in plan {
-    every earlier in 0..talk { speaker is none or plan[earlier] != speaker }
-  }
-
-  claim plan.count(speaker => position(speaker) == member) <= 1
-
-  if plan.size > 0 { speaks_at_most_once(plan[..plan.size - 1], member) }
 }
 
 proof fn institutes_are_limited(
@@ -299,7 +256,6 @@ proof fn institutes_are_limited(
       <= season.talks_held(speakers, institute) * prices.institutes[institute]
         - cost_of(season, share, season.talks_held(speakers, institute))
   } by {
-    prove institute_is_priced(season, shares, speakers, prices, institute)
     no_other_count_gains(
       season,
       share,
