@@ -4,6 +4,7 @@
 - **Does a speaker have to be nominated?** The spec only bars people by topic and date, so here a nomination adds points, and anyone eligible may be chosen without one.
 - **What is an institute's membership?** It may be more than its hopeful members, so the committee can give a head count. Without one, the members listed are counted.
 - **May one member be a backup for several talks?** Here yes, so that each talk lists its best stand-ins. If two of those speakers withdraw, the member can still take only one of the talks.
+- **How is a member identified?** Only by name, so someone who's listed as both "Ada Okafor" and "A. Okafor" is two members, and could get two talks. An id for each member would close that, but it changes the input.
 - **How much does each factor weigh?** The spec gives no numbers. The defaults are a guess, and the committee can change each one.
 
 ## Rules that must always hold
@@ -14,6 +15,8 @@
 5. Each further talk for one institute costs more than the one before.
 6. A past talk never counts against me more as it gets older.
 7. A backup has no talk of their own, so they're free to step in.
+8. A talk's backups are its best replacements, each listed once, and as many as the policy and the free members allow.
+9. The report's names, points and counts are those of the plan.
 
 ## Other rules
 - Ties are settled by a lot that's drawn from each name and `as_of`. The same season always gives the same plan, whatever the order of its lists.
