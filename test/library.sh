@@ -8,18 +8,69 @@ cd caller
 stet new . tool empty
 stet add "$library" committee/conference_talks
 
-cp "$library/examples/season.json" src/
+# It builds each part of a season, reads each part of the answer, and catches each refusal.
 cat > src/main.stet <<'END'
-import committee/conference_talks { Season }
+import committee/conference_talks as lib { Institute, Member, Period, Policy, Season, Talk }
 import json
 
-const example: [u8] = embed "season.json"
-
 fn main() {
-  season = json.decode_strict<Season>(example)
-  Console.print(conference_talks.describe(season, conference_talks.assign(season)).tables())
+  dates = json.decode<Period>(`{"from": "2027-07-12", "to": "2027-07-16"}`)
+  ann = Member {
+    name: lib.Name("Ann"),
+    institute: "CERN",
+    stage: lib.Stage.student,
+    topics: ["higgs"],
+    available: [dates],
+    service_months: lib.Months.units(150),
+  }
+
+  var season = Season {
+    as_of: dates.from,
+    topics: ["higgs"],
+    institutes: [Institute { name: "CERN" }],
+    talks: [Talk { name: "EPS", topic: "higgs", dates }],
+    members: [Member { ..ann, name: "Bo", stage: :senior }, ann],
+    policy: Policy { past_talk: 65_535, institute_step: lib.Positive(100) },
+  }
+
+  print_plan(season)
+  print_refusal(Season { ..season, members: [ann, ann] })
+  season.members[0].past_talks = List.filled(70_000, dates.from)
+  print_refusal(season)
+}
+
+fn print_plan(season: Season) {
+  plan: lib.Plan = lib.assign(season)
+  share: lib.Share = plan.shares[0]
+  Console.print("plan: {plan.speakers.filter_map(speaker => speaker)} {plan.backups} {share.fair}")
+
+  report: lib.Report = lib.describe(season, plan)
+  slot: lib.Slot = report.talks[0]
+  backup: lib.Choice = slot.backups[0]
+  score: lib.Score = backup.score
+  row: lib.Comparison = report.institutes[0]
+  difference: lib.Talks = row.difference
+  Console.print("report: {slot.talk} {backup.name} {score.service} {row.institute} {difference}")
+  Console.print(report.tables().lines()[0])
+}
+
+fn print_refusal(season: Season) {
+  _ = lib.assign(season) catch e {
+    match e {
+      lib.Mistake(mistake) => if mistake is :duplicate(kind, name) and kind == lib.Kind.member {
+        Console.print("duplicate: {name}")
+      }
+      lib.TooLarge(_) => Console.print("too large")
+    }
+  }
 }
 END
 
 stet run > printed
-grep -qx 'Filled 3 of 4 talks.' printed
+diff - printed <<'END'
+plan: [1] [[0]] 1.00
+report: EPS Bo 30 CERN 0.00
+Filled 1 of 1 talk.
+duplicate: Ann
+too large
+END
