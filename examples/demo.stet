@@ -1,7 +1,6 @@
 // Calls the library on the example season, with more weight on job hunting.
+import conference_talks { Season }
 import json
-import /src/planner
-import /src/season { Season }
 
 const example: [u8] = embed "season.json"
 
@@ -9,7 +8,7 @@ fn main() {
   var season = json.decode_strict<Season>(example)
   season.policy.job_hunting = 500
 
-  plan = planner.assign(season)
+  plan = conference_talks.assign(season)
   for index, talk in season.talks {
     if plan.speakers[index] is some(member) {
       Console.print("{talk.name}: {season.members[member].name}")

@@ -1,14 +1,12 @@
 // talks [FILE] [--json]
 //
 // Reads a season as JSON, and prints its plan. The library does the work, starting from
-// planner.stet.
+// conference_talks.stet.
 import cli
+import conference_talks { Season }
 import io
 import json
 import system
-import ./planner
-import ./report
-import ./season { Season }
 
 // Assigns a season's conference talks. Reads the season as JSON, from FILE or standard input.
 data Options {
@@ -23,7 +21,7 @@ fn read_input(file: cli.File?) -> List<u8> { io.reader_or_stdin(file?.path()).re
 fn render_plan(input: [u8], as_json: Bool) -> Text {
   // A misspelled field has to be refused, or its member would lose the points without a word.
   season = json.decode_strict<Season>(input)
-  described = report.describe(season, planner.assign(season))
+  described = conference_talks.describe(season, conference_talks.assign(season))
   if as_json { json.pretty(json.encode(described)) + "\n" } else { described.tables() }
 }
 

@@ -1,4 +1,4 @@
-// The library's entry point: `assign` turns a season into a plan.
+// `assign` turns a season into a plan, and checks it.
 import ./backups
 import ./fairness
 import ./guarantees { filled_count, is_allowed }

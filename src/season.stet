@@ -72,7 +72,7 @@ pub fn Member.can_give(self, talk: Talk) -> Bool {
   @topics.has(talk.topic) and dates.covers(@available, talk.dates)
 }
 
-pub fn Season.listed_members(self, institute: Institute) -> Int {
+internal fn Season.listed_members(self, institute: Institute) -> Int {
   @members.count(member => member.institute == institute.name)
 }
 
@@ -100,7 +100,7 @@ pub spec fn Season.talks_held(self, speakers: [Size?], institute: Int) -> Int {
 }
 
 // Returns positions in `institutes`. The season has to be valid.
-pub fn Season.institute_of_each_member(self) -> List<Size> {
+internal fn Season.institute_of_each_member(self) -> List<Size> {
   claim if @has_distinct_institutes() { @are_homes(result) }
 
   var positions = Map<Text, Size>()
@@ -116,7 +116,7 @@ pub fn Season.institute_of_each_member(self) -> List<Size> {
 }
 
 // Counts the talks that these speakers give for each institute. The season has to be valid.
-pub fn Season.talks_of_each_institute(self, speakers: [Size?]) -> List<Int> {
+internal fn Season.talks_of_each_institute(self, speakers: [Size?]) -> List<Int> {
   claim result.size == @institutes.size
   claim if @has_distinct_institutes() {
     every institute, count in result { count == @talks_held(speakers, institute) }
