@@ -86,6 +86,26 @@ test "a season with a mistake isn't planned" {
   ) fails validation.Mistake.duplicate(:member, "ann")
 }
 
+test "a member who's typed in two ways doesn't get two talks" {
+  (one, other) = each(
+    ("Ayşe Işık", "Ayşe IŞIK"),
+    ("İpek Demir", "İPEK DEMİR"),
+    ("J. R. Smith", "J.R. Smith"),
+    ("Jean-Luc Roy", "Jean - Luc Roy"),
+    ("山田 太郎", "山田太郎"),
+    ("김 민수", "김민수"),
+    ("Sean O'Neil", "Sean O´Neil"),
+    ("Sean O'Neil", "Sean O`Neil"),
+    ("Jean-Luc Roy", "Jean\u{2212}Luc Roy"),
+    ("Jan van Dijk", "Jan van D\u{133}k"),
+    ("金子", "\u{2fa6}子"),
+    ("Ada Okafor", "Ada Okafor\u{2800}"),
+  )
+
+  twice = season_of([talk("A"), talk("B")], [member(one), member(other)])
+  expect assign(twice) fails validation.Mistake.duplicate(:member, _)
+}
+
 test "scores that are over 32 bits apart are refused, and not wrapped" {
   ann = Member { ..member("Ann"), past_talks: List.filled(65_538, day(0)) }
   extreme = Season {
