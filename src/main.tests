@@ -83,6 +83,10 @@ test "a member who's listed again with other spacing is refused" with scenarios 
   })
 }
 
+test "a talk isn't given to a member whose name shows nothing" with scenarios {
+  with_tool(() => expect_refusal("Emi Sato", "\u{200e}", `"members[4].name": can't be blank`))
+}
+
 test "a missing file or a wrong option exits with 2" with scenarios {
   with_tool(() => {
     expect run_command("x")
