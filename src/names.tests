@@ -103,3 +103,11 @@ test "another letter, or a raised or lowered sign, always makes a new name" {
   others = letters + "0123456789+-*⁰¹²³⁴⁵⁶⁷⁸⁹⁺⁻₀₁₂₃₄₅₆₇₈₉₊₋ⁿₛʳˢᵀᵉᵤⱼ".char_list()
   expect Set.of(others.map(other => key("K{other}"))).size == others.size
 }
+
+test "a name is refused unless some of it can be seen" {
+  property = each("White_Space", "Control", "Format", "Default_Ignorable_Code_Point")
+  for unseen in chars_with(property) + ['\u{2800}'] {
+    expect Name.of("{unseen} {unseen}") is none
+    expect Name.of("{unseen}A{unseen}") is not none
+  }
+}
