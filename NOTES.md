@@ -29,5 +29,5 @@
 - Backups are ranked by the total that the plan would have if they replaced the speaker, so their institute's cost counts too, and their points may be out of order. An empty talk has none, since any backup would have filled it.
 - Two names of one kind that differ only in case, spacing, invisible characters, the style of a hyphen or an apostrophe, or how a letter is encoded are refused as duplicates. The Turkish ı and İ count as i. Namesakes have to be told apart in their names.
 - A space between two letters or digits does count, so "Li Na" isn't "Lina", except in Chinese, Japanese and Korean script. Any other difference makes another person too, such as an initial, a dropped accent or hyphen, a raised or lowered character, or a look-alike letter of another alphabet.
-- A topic, institute or talk has to be spelled exactly as it's declared. An unknown name or field is refused, and so is a head count below the institute's listed members.
+- A topic, institute or talk has to be spelled exactly as it's declared. An unknown name or field is refused, and so are a name of just spaces and invisible characters, and a head count below the institute's listed members.
 - A season whose scores, or whose institute costs, are 2^32 points or more apart is refused.

@@ -1,4 +1,4 @@
-// Says when two names are the same name, typed in two ways.
+// Says when two names are the same name, typed in two ways, and when a name is blank.
 import unicode
 import ./season { Name }
 
@@ -18,6 +18,11 @@ pub fn key(name: Str) -> Text {
 }
 
 pub spec fn are_distinct(listed: [Name]) -> Bool { listed.all_distinct(name => key(name)) }
+
+// Whether a reader would see nothing of the name.
+pub fn is_blank(name: Str) -> Bool {
+  name.chars.all(c => is_invisible(c) or plain_form(c).is_space())
+}
 
 // Replaces a ligature or a variant form, such as ĳ or Ｚ, with its usual characters.
 fn spelled_out(c: Char) -> Text {

@@ -2,8 +2,9 @@
 import json { Json }
 import time { Date }
 import ./dates { Period }
+import ./names
 
-pub type Name = Text where not it.is_blank(), "can't be blank"
+pub type Name = Text where not names.is_blank(it), "can't be blank"
 
 // No career is longer than a century.
 pub type Months = Decimal(2) where 0 <= it <= 1200
