@@ -51,6 +51,7 @@ pub fn assign(season: Season) -> Plan {
   claim if succeeds { fairness.is_best(season, result.shares, result.speakers) }
 
   validation.validate(season)
+  proof validation.names_differ(season)  // Without this, the proof needs a long search.
   solution = solver.solve(season)
   if not guarantees.passes_check(season, solution.speakers, solution.contested) {
     panic("the solver's answer breaks a guarantee")
