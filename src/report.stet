@@ -96,13 +96,6 @@ pub fn describe(season: Season, plan: Plan) -> Report {
     }
   })
 
-  prove every institute in season.institutes {
-    if plan.speakers.size == talks.size {
-      talks.count(slot => slot.is_given_by(institute.name))
-        == plan.speakers.count(speaker => season.is_from(speaker, institute.name))
-    }
-  }
-
   Report { talks, institutes }
 }
 

@@ -97,6 +97,7 @@ fn declare(kind: Kind, listed: [Name]) -> Declared {
 
   var keys = Set<Text>(), declared = Declared { kind, names: Set() }
   for at, name in listed {
+    // The names so far are distinct, and `keys` holds just their keys.
     invariant names.are_distinct(listed[..at])
     invariant every done in 0..at { keys.has(names.key(listed[done])) }
     invariant every key in keys {
