@@ -1,10 +1,10 @@
 # Notes
 
 ## Open questions about the spec
-- **Does a speaker have to be nominated?** The spec only bars people by topic and date, so here a nomination adds points, and anyone eligible may be chosen without one.
-- **What is an institute's membership?** It may be more than its hopeful members, so the committee can give a head count. Without one, the members listed are counted.
-- **May one member be a backup for several talks?** Here yes, so that each talk lists its best stand-ins. If two of those speakers withdraw, the member can still take only one of the talks.
-- **How is a member identified?** Only by name, so someone who's listed as both "Ada Okafor" and "A. Okafor" is two members, and could get two talks. An id for each member would close that, but it changes the input.
+- **Does a speaker have to be nominated?** The spec only bars people by topic and date, so here a nomination adds points, and anyone eligible may be chosen without one. A nomination for a talk that the member can't give is ignored, though it could be refused as a slip.
+- **What is an institute's membership?** It may be more than its hopeful members, so the committee can give a head count. Without one, the members listed are counted. So if only some institutes give one, the others' shares shrink without a warning. The alternative is to require a head count of all or none.
+- **May one member be a backup for several talks?** Here yes, so that each talk lists its best stand-ins. If two of those speakers withdraw, the member can still take only one of the talks. In a generated season of 40 talks, one member was first backup for five. The alternative is a different first backup for each talk, which would often be a weaker one.
+- **How is a member identified?** Only by name, so someone who's listed as both "Ada Okafor" and "A. Okafor" is two members, and could get two talks. So are "De Luca" and "DeLuca", "Jean-Luc" and "Jean Luc", "Müller" and "Muller", and "Νίκος" and "ΝΙΚΟΣ". Refusing those would also refuse some who really differ, such as "Li Na" and "Lina". An id for each member would close the gap, but it changes the input.
 - **How much does each factor weigh?** The spec gives no numbers. The defaults are a guess, and the committee can change each one.
 
 ## Rules that must always hold
@@ -23,9 +23,9 @@
 - Fair shares divide the talks that can be filled, not all that are offered, and are rounded to hundredths. They look at this season only: past talks count against the member, not the institute.
 - An institute's cost never keeps a talk empty, and neither does a negative score.
 - A past talk's weight falls in a straight line between one halving and the next. One that's dated after `as_of` counts in full.
-- Points are whole numbers, so a fraction of a point for service is dropped.
+- Points are whole numbers, so a fraction of a point for service is dropped. An institute's cost is rounded too, so with a very small `institute_step`, shares that differ by less than a talk may cost the same.
 - Periods of availability that touch or overlap join up. A member with none is never chosen.
-- A nomination for a talk that the member can't give has no effect, and isn't reported.
+- A date that's listed twice among a member's past talks counts as two talks.
 - Backups are ranked by the total that the plan would have if they replaced the speaker, so their institute's cost counts too, and their points may be out of order. An empty talk has none, since any backup would have filled it.
 - Two names of one kind that differ only in case, spacing, invisible characters, the style of a hyphen or an apostrophe, or how a letter is encoded are refused as duplicates. The Turkish ı and İ count as i. Namesakes have to be told apart in their names.
 - A space between two letters or digits does count, so "Li Na" isn't "Lina", except in Chinese, Japanese and Korean script. Any other difference makes another person too, such as an initial, a dropped accent or hyphen, a raised or lowered character, or a look-alike letter of another alphabet.

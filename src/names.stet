@@ -3,7 +3,7 @@ import unicode
 import ./season { Name }
 
 // Two names have the same key if they differ only in case, spacing, invisible characters, the style
-// of a hyphen or an apostrophe, or how a letter is encoded.
+// of a hyphen or an apostrophe, or how a letter is encoded. A space within a word does count.
 pub fn key(name: Str) -> Text {
   var plain = ""
   for typed in unicode.name_key(name).chars {
