@@ -1,11 +1,7 @@
 # Notes
 
 ## Open questions about the spec
-- **Does a speaker have to be nominated?** The spec only bars people by topic and date, so here a nomination adds points, and anyone eligible may be chosen without one. A nomination for a talk that the member can't give is ignored, though it could be refused as a slip.
-- **What is an institute's membership?** It may be more than its hopeful members, so the committee can give a head count. Without one, the members listed are counted. So if only some institutes give one, the others' shares shrink without a warning. The alternative is to require a head count of all or none.
-- **May one member be a backup for several talks?** Here yes, so that each talk lists its best stand-ins. If two of those speakers withdraw, the member can still take only one of the talks. In a generated season of 40 talks, one member was first backup for five. The alternative is a different first backup for each talk, which would often be a weaker one.
-- **How is a member identified?** Only by name, so someone who's listed as both "Ada Okafor" and "A. Okafor" is two members, and could get two talks. So are "De Luca" and "DeLuca", "Jean-Luc" and "Jean Luc", "Müller" and "Muller", and "Νίκος" and "ΝΙΚΟΣ". Refusing those would also refuse some who really differ, such as "Li Na" and "Lina". An id for each member would close the gap, but it changes the input.
-- **How much does each factor weigh?** The spec gives no numbers. The defaults are a guess, and the committee can change each one.
+None.
 
 ## Rules that must always hold
 1. No talk has two speakers, and no member gets two talks.
@@ -17,8 +13,17 @@
 7. A backup has no talk of their own, so they're free to step in.
 8. A talk's backups are its best replacements, each listed once, and as many as the policy and the free members allow.
 9. The report's names, points and counts are those of the plan.
+10. No plan weighs one institute's head count against another's count of listed members.
+11. Every nomination is either one that the member could take up, or is listed once with its true reason, and never both.
 
 ## Other rules
+- Head counts are given for every institute or for none, even for an institute with no listed members. A count of 0 is given, and `null` isn't. With none, the listed members are counted.
+- A season with only some head counts is refused, by naming the first institute without one and the first with one. Any other mistake is named ahead of that. Being too large isn't such a mistake, since it's only found by planning.
+- A nomination adds points, and isn't required.
+- A nomination can't be used if the member lacks the talk's topic, or isn't available on all of its days. That doesn't refuse the season or change its plan. The report lists it, even if the member has another talk or the talk is empty, in the season's order of talks and then of members. A nominee who could give the talk and wasn't chosen isn't listed.
+- A member is known by name, with no id. The committee keeps one spelling for each person.
+- One member may be a backup for several talks, even the first backup.
+- The default weights in README.md are the settled ones, and so is the rounding of institute costs.
 - Ties are settled by a lot that's drawn from each name and `as_of`. The same season always gives the same plan, whatever the order of its lists.
 - Fair shares divide the talks that can be filled, not all that are offered, and are rounded to hundredths. They look at this season only: past talks count against the member, not the institute.
 - An institute's cost never keeps a talk empty, and neither does a negative score.
