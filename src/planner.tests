@@ -1,5 +1,5 @@
 import random
-import ./samples { day, days, member, odd_season, season_of, talk }
+import ./samples { count_the_rest, day, days, member, odd_season, season_of, talk }
 import ./season { Institute, Member, Months, Name, Policy }
 
 fn speaker_names(season: Season) -> List<Text> {
@@ -71,6 +71,7 @@ test "an institute's second talk has to be better by more than a step" {
 test "an institute goes far over its share before a talk stays empty" {
   var lopsided = season_of([talk("A"), talk("B")], [member("Ann"), member("Bo")])
   lopsided.institutes.push(Institute { name: "DESY", membership: 4_000_000_000 })
+  count_the_rest(edit lopsided)
   lopsided.policy.institute_step = 65_535
   expect speaker_names(lopsided).sorted() == ["Ann", "Bo"]
 }
@@ -78,6 +79,14 @@ test "an institute goes far over its share before a talk stays empty" {
 test "only the talks that can be filled are shared out" {
   plan = assign(season_of([talk("A"), talk("B", "top")], [member("Ann"), member("Bo", "DESY")]))
   expect plan.shares.map(share => share.fair) == [0.5, 0.5]
+}
+
+test "a season without head counts is planned as if they were its listed members" (seed: u64) {
+  var season = odd_season(seed, 12, 40, Policy {})
+  for edit institute in season.institutes { institute.membership = none }
+  uncounted = assign(season)
+  count_the_rest(edit season)
+  expect assign(season) == uncounted
 }
 
 test "a season with a mistake isn't planned" {
@@ -142,6 +151,7 @@ test "with equal scores, each institute gets its share to within a talk" {
 test "a strong case wins even from an institute of one" {
   var small = season_of([talk("A")], [member("Ann"), served("Bo", "Tiny", 11)])
   small.institutes[0].membership = 3000
+  count_the_rest(edit small)
   expect speaker_names(small) == ["Bo"]
 }
 
@@ -164,6 +174,7 @@ test "the order of the lists changes nothing, even when everyone ties" (seed: u6
 test "over many seasons, a tie goes to each member about as often" {
   var tied = season_of([talk("A")], [member("Aaron"), member("Mia"), member("Zhu", "DESY")])
   tied.institutes[1].membership = 2
+  count_the_rest(edit tied)
   var wins = Map<Text, Int>()
   for number in 0..600 {
     tied.as_of = day(-number)

@@ -30,6 +30,18 @@ pub fn season_of(take talks: List<Talk>, take members: List<Member>) -> Season {
   Season { as_of: day(0), topics, institutes, talks, members }
 }
 
+// Gives each institute that has no head count one of just its listed members.
+pub fn count_the_rest(edit season: Season) {
+  for edit institute in season.institutes {
+    listed = season.members.count(each_member => each_member.institute == institute.name)
+    if institute.membership is none { institute.membership = u32(listed) }
+  }
+}
+
+fn has_a_head_count(season: Season) -> Bool {
+  season.institutes.any(institute => institute.membership is not none)
+}
+
 // Topics and days are few, so that members compete, and some talks have nobody to give them.
 pub fn random_season(seed: u64, talk_count: Size, member_count: Size) -> Season {
   var rng = random.new(seed)
@@ -59,7 +71,9 @@ pub fn random_season(seed: u64, talk_count: Size, member_count: Size) -> Season 
   })
 
   policy = Policy { institute_step: u16([1, 200, 5000][rng.below(3)]) }
-  Season { as_of: day(0), topics, institutes, talks, members, policy }
+  var drawn = Season { as_of: day(0), topics, institutes, talks, members, policy }
+  if has_a_head_count(drawn) { count_the_rest(edit drawn) }
+  drawn
 }
 
 fn random_period(edit rng: random.Rng, longest: Int) -> Period {
@@ -81,5 +95,6 @@ pub fn odd_season(seed: u64, talk_count: Size, member_count: Size, policy: Polic
     if rng.below(8) == 0 { institute.membership = u32.max_value() }
   }
 
+  if has_a_head_count(odd) { count_the_rest(edit odd) }
   odd
 }

@@ -7,6 +7,7 @@ test "shares follow the head count, or else the members who are listed" {
     == [Share { membership: 1, fair: 1.33 }, Share { membership: 2, fair: 2.67 }]
 
   collaboration.institutes[0].membership = 6
+  collaboration.institutes[1].membership = 2
   expect divide(collaboration, 4)
     == [Share { membership: 6, fair: 3 }, Share { membership: 2, fair: 1 }]
 }
