@@ -41,8 +41,19 @@ test "JSON output has the parts of each score, and null for an empty talk" with 
   })
 }
 
+// The example, with each text replaced by the one beside it.
+fn example_with(changes: [(Str, Str)]) -> Text {
+  var input = example.utf8_lossy()
+  for (original, changed) in changes {
+    expect input.contains(original)
+    input = input.replace(original, changed)
+  }
+
+  input
+}
+
 fn expect_refusal(original: Str, changed: Str, message: Str) {
-  input = example.utf8_lossy().replace(original, changed)
+  input = example_with([(original, changed)])
   expect run_command("", input: input)
     == CommandResult { exit_code: 1, stderr: "talks: {message}\n" }
 }
@@ -69,6 +80,55 @@ test "a mistake in the season is named, and nothing is planned" with scenarios {
       `"membership": 0`,
       `the membership of "KEK" is less than the 1 listed among the members`,
     )
+  })
+}
+
+// A season of one talk. Ada is free all month, and Bruno, its nominee, on just its days.
+fn eps_season(institutes: Str) -> Text {
+  `{"as_of": "2027-01-07", "topics": ["higgs", "top"], "institutes": INSTITUTES, "talks": [`.replace(
+    "INSTITUTES",
+    institutes,
+  )
+    + `{"name": "EPS Higgs", "topic": "higgs", "dates": {"from": "2027-07-12", "to": "2027-07-16"}}`
+    + `], "members": [{"name": "Ada Okafor", "institute": "CERN", "stage": "postdoc", `
+    + `"topics": ["higgs"], "available": [{"from": "2027-07-01", "to": "2027-07-31"}], `
+    + `"job_hunting": true}, {"name": "Bruno Keller", "institute": "CERN", "stage": "senior", `
+    + `"topics": ["higgs"], "available": [{"from": "2027-07-12", "to": "2027-07-14"}, `
+    + `{"from": "2027-07-15", "to": "2027-07-16"}], "nominated_for": ["EPS Higgs"]}]}`
+}
+
+fn missing_count(uncounted: Str, counted: Str) -> CommandResult {
+  stderr = "talks: \"{uncounted}\" has no membership, though \"{counted}\" has one: "
+    + "give it for every institute or for none\n"
+  CommandResult { exit_code: 1, stderr }
+}
+
+test "a season with only some head counts is refused" with scenarios {
+  only_kek = example_with([(`, "membership": 20`, ""), (`, "membership": 12`, "")])
+  zero_and_null = eps_season(
+    `[{"name": "DESY", "membership": 0}, {"name": "CERN", "membership": 20}, `
+      + `{"name": "KEK", "membership": null}]`
+  )
+
+  with_tool(() => {
+    expect run_command("", input: only_kek) == missing_count("CERN", "KEK")
+    expect run_command("--json", input: zero_and_null) == missing_count("KEK", "DESY")
+  })
+}
+
+test "a head count that's too small is named ahead of one that's missing" with scenarios {
+  input = eps_season(`[{"name": "DESY"}, {"name": "CERN", "membership": 1}]`)
+  stderr = "talks: the membership of \"CERN\" is less than the 2 listed among the members\n"
+  with_tool(() => {
+    expect run_command("", input: input) == CommandResult { exit_code: 1, stderr }
+  })
+}
+
+test "a head count of 0 is given" with scenarios {
+  input = example_with([(`"membership": 8}`, `"membership": 8}, {"name": "LAL", "membership": 0}`)])
+  stdout = example_plan + "LAL              0        0.00      0        0.00\n"
+  with_tool(() => {
+    expect run_command("", input: input) == CommandResult { stdout }
   })
 }
 

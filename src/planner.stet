@@ -50,6 +50,9 @@ pub fn assign(season: Season) -> Plan {
 
   claim if succeeds { fairness.is_best(season, result.shares, result.speakers) }
 
+  // One institute's head count is never weighed against another's listed members.
+  claim if succeeds { shares.are_measured_alike(season, result.shares) }
+
   validation.validate(season)
   proof validation.names_differ(season)  // Without this, the proof needs a long search.
   solution = solver.solve(season)

@@ -123,6 +123,10 @@ test "scores that are over 32 bits apart are refused, and not wrapped" {
   }
 
   expect assign(extreme) fails solver.TooLarge {}
+
+  // A mistake is found before any planning.
+  institutes = extreme.institutes + [Institute { name: "DESY", membership: 5 }]
+  expect assign(Season { ..extreme, institutes }) fails validation.Mistake.membership_missing(_, _)
 }
 
 test "scores that are just within 32 bits of each other are planned" {

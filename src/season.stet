@@ -38,7 +38,7 @@ pub data Policy {
 
 pub data Institute {
   name: Name,
-  membership: u32? = none,  // Without a head count, it's the number of its members in the season.
+  membership: u32? = none,  // A head count. If no institute has one, listed members are counted.
 }
 
 pub data Talk {

@@ -24,6 +24,20 @@ spec fn is_nearest(rounded: Int, numerator: Int, denominator: Int) -> Bool {
   -denominator <= 2 * (rounded * denominator - numerator) <= denominator
 }
 
+// The shares all go by head counts, or all by listed members.
+pub spec fn are_measured_alike(season: Season, shares: [Share]) -> Bool {
+  if shares.size != season.institutes.size { return false }
+  by_head_count = every index, institute in season.institutes {
+    institute.membership is some(count) and shares[index].membership == count
+  }
+
+  by_listed_members = every index, institute in season.institutes {
+    institute.membership is none and shares[index].membership == season.listed_members(institute)
+  }
+
+  by_head_count or by_listed_members
+}
+
 // Divides some talks among the season's institutes, in proportion to their membership.
 pub fn divide(season: Season, talk_count: Int) -> List<Share> {
   claim result.size == season.institutes.size

@@ -8,6 +8,7 @@ pub type Mistake =
   | duplicate(kind: Kind, name: Text)
   | unknown(kind: Kind, name: Text, used_by: Text)
   | membership_too_small(institute: Text, listed: Int)
+  | membership_missing(institute: Text, given_by: Text)
 
 pub Mistake is Shown {
   fn text(self) -> Text {
@@ -16,11 +17,15 @@ pub Mistake is Shown {
       :unknown(kind, name, used_by) => "\"{used_by}\" names an unknown {kind.name}, \"{name}\""
       :membership_too_small(institute, listed) =>
         "the membership of \"{institute}\" is less than the {listed} listed among the members"
+      :membership_missing(institute, given_by) =>
+        "\"{institute}\" has no membership, though \"{given_by}\" has one: "
+          + "give it for every institute or for none"
     }
   }
 }
 
-// Nothing is listed twice, all that's mentioned is declared, and no head count is too small.
+// Nothing is listed twice, all that's mentioned is declared, and no head count is too small or
+// missing.
 pub spec fn is_valid(season: Season) -> Bool {
   names.are_distinct(season.topics)
     and names.are_distinct(season.institutes.map(institute => institute.name))
@@ -28,7 +33,8 @@ pub spec fn is_valid(season: Season) -> Bool {
     and names.are_distinct(season.members.map(member => member.name))
     and (every talk in season.talks { season.topics.has(talk.topic) })
     and (every member in season.members { uses_declared_names(season, member) })
-    and every institute in season.institutes { counts_its_members(season, institute) }
+    and (every institute in season.institutes { counts_its_members(season, institute) })
+    and counts_all_or_none(season.institutes)
 }
 
 spec fn uses_declared_names(season: Season, member: Member) -> Bool {
@@ -39,6 +45,11 @@ spec fn uses_declared_names(season: Season, member: Member) -> Bool {
 
 spec fn counts_its_members(season: Season, institute: Institute) -> Bool {
   if institute.membership is some(count) { count >= season.listed_members(institute) }
+}
+
+spec fn counts_all_or_none(institutes: [Institute]) -> Bool {
+  (every institute in institutes { institute.membership is not none })
+    or every institute in institutes { institute.membership is none }
 }
 
 pub proof fn names_differ(season: Season) {
@@ -83,6 +94,19 @@ pub fn validate(season: Season) {
       fail Mistake.membership_too_small(institute.name, listed)
     }
   }
+
+  // This comes last, so that any other mistake is named first.
+  check_head_counts(season.institutes)
+}
+
+// An institute's listed members are only its hopeful ones, so beside the others' head counts they
+// would give it too small a share.
+fn check_head_counts(institutes: [Institute]) {
+  claim succeeds == counts_all_or_none(institutes)
+
+  uncounted = institutes.first_where(institute => institute.membership is none) else return
+  counted = institutes.first_where(institute => institute.membership is not none) else return
+  fail Mistake.membership_missing(uncounted.name, counted.name)
 }
 
 type Declared { kind: Kind, names: Set<Name> }

@@ -53,3 +53,30 @@ test "a head count includes the members who are listed" {
   counted.institutes[0].membership = 1
   expect validate(counted) fails :membership_too_small("CERN", 2)
 }
+
+// Its members are all from CERN, which is the second of four institutes.
+fn with_head_counts(counts: [u32?; 4]) -> Season {
+  listed: List<Name> = ["LAL", "CERN", "KEK", "DESY"]
+  institutes =
+    List<Institute>.filled_by(4, at => Institute { name: listed[at], membership: counts[at] })
+  Season { ..sound_season(), institutes }
+}
+
+test "head counts are given for every institute or for none, even one with no members" {
+  validate(with_head_counts([none, none, none, none]))
+  validate(with_head_counts([0, 2, 0, 9]))
+  expect validate(with_head_counts([0, 2, 0, none])) fails :membership_missing("DESY", "LAL")
+  expect validate(with_head_counts([none, none, 0, none])) fails :membership_missing("LAL", "KEK")
+}
+
+test "the first institute without a head count is named, and the first with one" {
+  expect validate(with_head_counts([none, 2, none, 9])) fails :membership_missing("LAL", "CERN")
+  expect validate(with_head_counts([5, 2, none, none])) fails :membership_missing("KEK", "LAL")
+}
+
+test "any other mistake is named ahead of a missing head count" {
+  mixed = with_head_counts([none, 2, 0, 9])
+  expect validate(Season { ..mixed, topics: ["higgs", "Higgs"] }) fails :duplicate(:topic, "Higgs")
+  expect validate(Season { ..mixed, talks: [talk("B")] }) fails :unknown(:talk, "A", "Bo")
+  expect validate(with_head_counts([none, 1, 0, 9])) fails :membership_too_small("CERN", 2)
+}

@@ -35,6 +35,8 @@ fn main() {
 
   print_plan(season)
   print_refusal(Season { ..season, members: [ann, ann] })
+  kek = Institute { name: "KEK", membership: 8 }
+  print_refusal(Season { ..season, institutes: season.institutes + [kek] })
   season.members[0].past_talks = List.filled(70_000, dates.from)
   print_refusal(season)
 }
@@ -59,6 +61,8 @@ fn print_refusal(season: Season) {
     match e {
       lib.Mistake(mistake) => if mistake is :duplicate(kind, name) and kind == lib.Kind.member {
         Console.print("duplicate: {name}")
+      } else if mistake is :membership_missing(institute, given_by) {
+        Console.print("missing: {institute} {given_by}")
       }
       lib.TooLarge(_) => Console.print("too large")
     }
@@ -72,5 +76,6 @@ plan: [1] [[0]] 1.00
 report: EPS Bo 30 CERN 0.00
 Filled 1 of 1 talk.
 duplicate: Ann
+missing: CERN KEK
 too large
 END
