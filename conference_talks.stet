@@ -2,6 +2,7 @@
 pub module
 
 import ./src/dates
+import ./src/nominations
 import ./src/planner
 import ./src/report
 import ./src/scoring
@@ -31,6 +32,8 @@ pub type Slot = report.Slot
 pub type Choice = report.Choice
 pub type Score = scoring.Score
 pub type Comparison = report.Comparison
+pub type UnusableNomination = nominations.Unusable
+pub type Reason = nominations.Reason
 
 // Why a season may be refused.
 pub type Mistake = validation.Mistake
@@ -47,7 +50,8 @@ pub fn assign(season: Season) -> Plan fails Mistake | TooLarge {
   planner.assign(season)
 }
 
-// Adds names, scores and each institute's comparison to the plan that `assign` gave for the season.
+// Adds names, scores, each institute's comparison and the nominations that can't be used to the
+// plan that `assign` gave for the season.
 pub fn describe(season: Season, plan: Plan) -> Report {
   claim result == report.describe(season, plan)
 

@@ -85,16 +85,24 @@ test "a mistake in the season is named, and nothing is planned" with scenarios {
 
 // A season of one talk. Ada is free all month, and Bruno, its nominee, on just its days.
 fn eps_season(institutes: Str) -> Text {
-  `{"as_of": "2027-01-07", "topics": ["higgs", "top"], "institutes": INSTITUTES, "talks": [`.replace(
-    "INSTITUTES",
-    institutes,
-  )
-    + `{"name": "EPS Higgs", "topic": "higgs", "dates": {"from": "2027-07-12", "to": "2027-07-16"}}`
-    + `], "members": [{"name": "Ada Okafor", "institute": "CERN", "stage": "postdoc", `
-    + `"topics": ["higgs"], "available": [{"from": "2027-07-01", "to": "2027-07-31"}], `
-    + `"job_hunting": true}, {"name": "Bruno Keller", "institute": "CERN", "stage": "senior", `
-    + `"topics": ["higgs"], "available": [{"from": "2027-07-12", "to": "2027-07-14"}, `
-    + `{"from": "2027-07-15", "to": "2027-07-16"}], "nominated_for": ["EPS Higgs"]}]}`
+  season = `
+    {
+      "as_of": "2027-01-07", "topics": ["higgs", "top"], "institutes": INSTITUTES,
+      "talks": [{
+        "name": "EPS Higgs", "topic": "higgs", "dates": {"from": "2027-07-12", "to": "2027-07-16"}
+      }],
+      "members": [{
+        "name": "Ada Okafor", "institute": "CERN", "stage": "postdoc", "topics": ["higgs"],
+        "available": [{"from": "2027-07-01", "to": "2027-07-31"}], "job_hunting": true
+      }, {
+        "name": "Bruno Keller", "institute": "CERN", "stage": "senior", "topics": ["higgs"],
+        "available": [
+          {"from": "2027-07-12", "to": "2027-07-14"}, {"from": "2027-07-15", "to": "2027-07-16"}
+        ],
+        "nominated_for": ["EPS Higgs"]}]
+    }
+    `
+  season.replace("INSTITUTES", institutes)
 }
 
 fn missing_count(uncounted: Str, counted: Str) -> CommandResult {
@@ -161,4 +169,49 @@ test "damaged input is planned or refused, and never panics" (position: u16, new
   if new_byte is some(byte) { input[index] = byte } else { input.truncate(index) }
   output = render_plan(input, false) catch _ { return }
   expect output.starts_with("Filled ")
+}
+
+// The JSON for `eps_season`, in which Ada speaks.
+fn eps_json(backups: Str, membership: Int, unusable: Str) -> Text {
+  shape = `
+    {
+      "talks": [{
+        "talk": "EPS Higgs", "dates": {"from": "2027-07-12", "to": "2027-07-16"},
+        "speaker": {
+          "name": "Ada Okafor", "institute": "CERN", "points": 500, "score":
+            {"service": 0, "stage": 200, "job_hunting": 300, "nomination": 0, "past_talks": 0}
+        },
+        "backups": [BACKUPS]
+      }],
+      "institutes": [{
+        "institute": "CERN", "membership": COUNT, "fair_share": 1.00, "talks": 1, "difference": 0.00
+      }],
+      "unusable_nominations": [UNUSABLE]
+    }
+    `
+  filled = shape.replace("BACKUPS", backups).replace("COUNT", "{membership}")
+  json.pretty(filled.replace("UNUSABLE", unusable)) + "\n"
+}
+
+test "the JSON ends with an empty list if a nominee just wasn't chosen" with scenarios {
+  bruno = `{"name":"Bruno Keller","institute":"CERN","points":250,"score":`
+    + `{"service":0,"stage":0,"job_hunting":0,"nomination":250,"past_talks":0}}`
+  with_tool(() => {
+    expect run_command("--json", input: eps_season(`[{"name": "CERN"}]`))
+      == CommandResult { stdout: eps_json(bruno, 2, "") }
+  })
+}
+
+test "the JSON ends with the nominations that can't be used" with scenarios {
+  chen = `{"name": "Chen Wei", "institute": "CERN", "stage": "student", "topics": ["top"], `
+    + `"available": [], "nominated_for": ["EPS Higgs"]}`
+  input = eps_season(`[{"name": "CERN"}]`)
+    .replace("2027-07-14", "2027-07-13")
+    .replace(`["EPS Higgs"]}`, `["EPS Higgs"]}, ` + chen)
+  unusable = `{"member":"Bruno Keller","talk":"EPS Higgs","reason":"dates"},`
+    + `{"member":"Chen Wei","talk":"EPS Higgs","reason":"topic and dates"}`
+  with_tool(() => {
+    expect run_command("--json", input: input)
+      == CommandResult { stdout: eps_json("", 3, unusable) }
+  })
 }

@@ -1,14 +1,18 @@
 // Compares the planner with a slow model, which calls none of its code.
 import time
 import ./planner
+import ./report
 import ./samples { odd_season, random_season }
 import ./season { Policy, Season }
 
 fn is_eligible(season: Season, who: Int, what: Int) -> Bool {
-  member = season.members[who]
+  season.members[who].topics.has(season.talks[what].topic) and is_available(season, who, what)
+}
+
+fn is_available(season: Season, who: Int, what: Int) -> Bool {
   talk = season.talks[what]
-  member.topics.has(talk.topic) and talk.dates.from.through(talk.dates.to).all(day => {
-    member.available.any(period => period.from <= day and day <= period.to)
+  talk.dates.from.through(talk.dates.to).all(day => {
+    season.members[who].available.any(period => period.from <= day and day <= period.to)
   })
 }
 
@@ -189,4 +193,30 @@ test "the backups are the free members who would make the best replacements, in 
 fn worth_with(season: Season, take speakers: List<Size?>, talk: Int, replacement: Size) -> Int {
   speakers[talk] = replacement
   worth(season, speakers).1
+}
+
+// Goes through the nominations as they were entered, and sorts them afterward.
+fn unusable_nominations(season: Season) -> List<(Text, Text, Text)> {
+  var found = List<(Int, Int, Text)>()
+  for who, member in season.members {
+    for name in member.nominated_for {
+      what = season.talks.find_where(talk => talk.name == name) else panic("the talk is declared")
+      var faults = List<Text>()
+      if not member.topics.has(season.talks[what].topic) { faults.push("topic") }
+      if not is_available(season, who, what) { faults.push("dates") }
+      if not faults.is_empty() { found.push_unique((what, who, faults.join(" and "))) }
+    }
+  }
+
+  found.sorted().map(((what, who, why)) => (season.members[who].name, season.talks[what].name, why))
+}
+
+test "the report lists just the nominations that can't be used" (seed: u64) {
+  var drawn = random_season(seed, each(2, 12), 30)
+  for edit member in drawn.members {
+    member.nominated_for = member.nominated_for.reversed() + member.nominated_for
+  }
+
+  listed = report.describe(drawn, planner.assign(drawn)).unusable_nominations
+  expect listed.map(row => (row.member, row.talk, "{row.reason}")) == unusable_nominations(drawn)
 }

@@ -3,13 +3,18 @@ import json { Json }
 import unicode
 import ./dates { Period }
 import ./names
+import ./nominations { Unusable }
 import ./planner { Plan }
 import ./scoring { Score }
 import ./season { Season, Talk }
 import ./shares { Talks }
 import ./validation
 
-pub data Report is Json { talks: List<Slot>, institutes: List<Comparison> }
+pub data Report is Json {
+  talks: List<Slot>,
+  institutes: List<Comparison>,
+  unusable_nominations: List<Unusable>,
+}
 
 pub data Slot { talk: Text, dates: Period, speaker: Choice?, backups: List<Choice> }
 pub data Choice { name: Text, institute: Text, points: Int, score: Score }
@@ -96,7 +101,7 @@ pub fn describe(season: Season, plan: Plan) -> Report {
     }
   })
 
-  Report { talks, institutes }
+  Report { talks, institutes, unusable_nominations: nominations.unusable(season) }
 }
 
 fn slot_of(season: Season, talk: Talk, speaker: Size?, backups: [Size]) -> Slot {

@@ -94,6 +94,20 @@ def check(season, plan):
     return len(talk_of)
 
 
+def check_nominations(season, plan):
+    talks = {talk["name"]: (at, talk) for at, talk in enumerate(season["talks"])}
+    found = {}
+    for who, member in enumerate(season["members"]):
+        free = set().union(*map(days_of, member["available"]))
+        for name in member["nominated_for"]:
+            at, talk = talks[name]
+            lacks = {"topic": talk["topic"] not in member["topics"], "dates": not days_of(talk["dates"]) <= free}
+            if reason := " and ".join(word for word in lacks if lacks[word]):
+                found[at, who] = {"member": member["name"], "talk": name, "reason": reason}
+
+    assert plan["unusable_nominations"] == [found[key] for key in sorted(found)]
+
+
 # The tables that the committee reads have to say what the JSON does, cell for cell.
 def check_tables(plan, printed):
     summary, talks, institutes = (
@@ -124,5 +138,6 @@ for talk_count, member_count in sizes:
     output = subprocess.check_output([os.environ["PROGRAM"], "--json"], input=text)
     seconds = time.monotonic() - start
     filled = check(season, json.loads(output))
+    check_nominations(season, json.loads(output))
     check_tables(json.loads(output), subprocess.check_output([os.environ["PROGRAM"]], input=text).decode())
     print(f"filled {filled} of {talk_count} talks from {member_count} members in {seconds:.2f} s")

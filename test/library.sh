@@ -37,6 +37,7 @@ fn main() {
   print_refusal(Season { ..season, members: [ann, ann] })
   kek = Institute { name: "KEK", membership: 8 }
   print_refusal(Season { ..season, institutes: season.institutes + [kek] })
+  print_unusable(Season { ..season, members: [Member { ..ann, topics: [], nominated_for: ["EPS"] }] })
   season.members[0].past_talks = List.filled(70_000, dates.from)
   print_refusal(season)
 }
@@ -54,6 +55,12 @@ fn print_plan(season: Season) {
   difference: lib.Talks = row.difference
   Console.print("report: {slot.talk} {backup.name} {score.service} {row.institute} {difference}")
   Console.print(report.tables().lines()[0])
+}
+
+fn print_unusable(season: Season) {
+  row: lib.UnusableNomination = lib.describe(season, lib.assign(season)).unusable_nominations[0]
+  reason: lib.Reason = row.reason
+  Console.print("unusable: {row.member} {row.talk} {reason}")
 }
 
 fn print_refusal(season: Season) {
@@ -77,5 +84,6 @@ report: EPS Bo 30 CERN 0.00
 Filled 1 of 1 talk.
 duplicate: Ann
 missing: CERN KEK
+unusable: Ann EPS topic
 too large
 END

@@ -1,0 +1,36 @@
+import ./samples { days, member, season_of, talk }
+import ./season { Name }
+
+fn nominee(name: Name, take nominated_for: List<Name>) -> Member {
+  Member { ..member(name), nominated_for }
+}
+
+fn lines(season: Season) -> List<Text> {
+  unusable(season).map(row => "{row.member}, {row.talk}: {row.reason}")
+}
+
+test "the reason is the topic, the dates or both" {
+  ann = Member { ..nominee("Ann", ["A"]), topics: ["top"] }
+  bo = Member { ..nominee("Bo", ["A"]), available: [days(0, 11)] }
+  cy = Member { ..nominee("Cy", ["A"]), topics: [], available: [] }
+  expect lines(season_of([talk("A")], [ann, bo, cy]))
+    == ["Ann, A: topic", "Bo, A: dates", "Cy, A: topic and dates"]
+}
+
+test "periods that touch cover a talk, and a gap of one day doesn't" {
+  ann = Member { ..nominee("Ann", ["A"]), available: [days(11, 12), days(10, 10)] }
+  bo = Member { ..nominee("Bo", ["A"]), available: [days(10, 10), days(12, 12)] }
+  expect lines(season_of([talk("A")], [ann, bo])) == ["Bo, A: dates"]
+}
+
+test "nobody is listed who could give the talk, or wasn't nominated for it" {
+  members = [nominee("Ann", ["A"]), nominee("Bo", ["A"]), member("Cy", topics: [])]
+  expect lines(season_of([talk("A"), talk("B", "top")], members)) == []
+  expect lines(season_of([], [])) == []
+}
+
+test "each is listed once, in the season's order of talks and then of members" {
+  members = [nominee("Zoë", ["A", "B", "A"]), nominee("Ann", ["A", "B"])]
+  expect lines(season_of([talk("B", "top"), talk("A", "top")], members))
+    == ["Zoë, B: topic", "Ann, B: topic", "Zoë, A: topic", "Ann, A: topic"]
+}
