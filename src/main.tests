@@ -215,3 +215,48 @@ test "the JSON ends with the nominations that can't be used" with scenarios {
       == CommandResult { stdout: eps_json("", 3, unusable) }
   })
 }
+
+test "the tables end with the nominations that can't be used" with scenarios {
+  input = example_with([
+    (`, "membership": 20`, ""),
+    (`, "membership": 12`, ""),
+    (`, "membership": 8`, ""),
+    (`"service_months": 14`, `"service_months": 14, "nominated_for": ["Vertex upgrade"]`),
+    (
+      `"service_months": 4`,
+      `"service_months": 4, "nominated_for": ["Vertex upgrade", "EPS Higgs"]`,
+    ),
+    (
+      `["2025-01-07"]`,
+      `["2025-01-07"], `
+        + `"nominated_for": ["Vertex upgrade", "Moriond Higgs", "Vertex upgrade", "EPS Higgs"]`,
+    ),
+  ])
+
+  stdout = """
+    Filled 3 of 4 talks.
+
+    Talk            Starts      Speaker     Institute  Points  Backups
+    Moriond Higgs   2027-03-14  Emi Sato    KEK           230  Chen Wei; Bruno Keller
+    Moriond top     2027-03-21  Ada Okafor  CERN          680  -
+    EPS Higgs       2027-07-12  Dana Roth   DESY          540  Chen Wei; Bruno Keller
+    Vertex upgrade  2027-09-06  (empty)
+
+    Institute  Members  Fair share  Talks  Difference
+    CERN             2        1.20      1       -0.20
+    DESY             2        1.20      1       -0.20
+    KEK              1        0.60      1       +0.40
+
+    Unusable nomination  Talk            Ruled out by
+    Dana Roth            Moriond Higgs   dates
+    Emi Sato             EPS Higgs       dates
+    Bruno Keller         Vertex upgrade  topic
+    Dana Roth            Vertex upgrade  dates
+    Emi Sato             Vertex upgrade  topic and dates
+
+    """
+
+  with_tool(() => {
+    expect run_command("", input: input) == CommandResult { stdout }
+  })
+}

@@ -154,7 +154,9 @@ pub proof fn the_report_keeps_the_rules(season: Season) {
 pub fn Report.tables(self) -> Text {
   filled = @talks.count(slot => slot.speaker is not none)
   summary = "Filled {filled} of {@talks.size.with_noun("talk", "talks")}.\n"
-  [summary, talk_table(@talks), institute_table(@institutes)].join("\n")
+  var parts: List<Text> = [summary, talk_table(@talks), institute_table(@institutes)]
+  if not @unusable_nominations.is_empty() { parts.push(nomination_table(@unusable_nominations)) }
+  parts.join("\n")
 }
 
 fn talk_table(slots: [Slot]) -> Text {
@@ -193,4 +195,10 @@ fn institute_table(comparisons: [Comparison]) -> Text {
   }
 
   unicode.format_table(rows, [:left, :right, :right, :right, :right])
+}
+
+fn nomination_table(unusable: [Unusable]) -> Text {
+  var rows: List<List<Text>> = [["Unusable nomination", "Talk", "Ruled out by"]]
+  for row in unusable { rows.push([row.member, row.talk, "{row.reason}"]) }
+  unicode.format_table(rows, [:left, :left, :left])
 }

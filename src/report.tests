@@ -27,6 +27,12 @@ test "a name can't add a line to a table" {
   expect not tables.contains("\nB")
 }
 
+test "nor can the name of a nominee who's ruled out" {
+  nominee = Member { ..member("Ann\nBo  A  dates", topics: []), nominated_for: ["A"] }
+  tables = report_on(season_of([talk("A")], [nominee])).tables()
+  expect tables.ends_with("topic\n") and not tables.contains("\nBo")
+}
+
 test "the report names the plan's members, and its comparison adds up" (seed: u64) {
   mixed = random_season(seed, 12, 30)
   plan = planner.assign(mixed)

@@ -110,7 +110,7 @@ def check_nominations(season, plan):
 
 # The tables that the committee reads have to say what the JSON does, cell for cell.
 def check_tables(plan, printed):
-    summary, talks, institutes = (
+    summary, talks, institutes, nominations = (
         [re.split(" {2,}", line) for line in part.splitlines()] for part in printed.split("\n\n")
     )
     slots = plan["talks"]
@@ -120,6 +120,7 @@ def check_tables(plan, printed):
         [row[field] for field in ("institute", "membership", "fair_share", "talks", "difference")]
         for row in plan["institutes"]
     ]
+    assert nominations[1:] == [[row["member"], row["talk"], row["reason"]] for row in plan["unusable_nominations"]]
 
 
 def speaker_cells(slot):
