@@ -41,11 +41,85 @@ fn reason_against(member: Member, talk: Talk) -> Reason? {
   }
 }
 
+spec fn is_unusable(member: Member, talk: Talk) -> Bool {
+  member.nominated_for.has(talk.name) and not is_eligible(member, talk)
+}
+
+spec fn Unusable.names(self, member: Member, talk: Talk) -> Bool {
+  @member == member.name and @talk == talk.name
+}
+
+// The row is for one of the season's unusable nominations, and gives its true reason.
+spec fn Unusable.is_true(self, season: Season) -> Bool {
+  any talk in season.talks {
+    any member in season.members {
+      @names(member, talk) and is_unusable(member, talk) and @reason.is_true_of(member, talk)
+    }
+  }
+}
+
+spec fn is_covered(listed: [Unusable], member: Member, talk: Talk) -> Bool {
+  if is_unusable(member, talk) {
+    any row in listed { row.names(member, talk) }
+  }
+}
+
+// Each row is true, and each unusable nomination has one.
+pub spec fn are_listed(season: Season, listed: [Unusable]) -> Bool {
+  (every row in listed { row.is_true(season) }) and every talk in season.talks {
+    every member in season.members { is_covered(listed, member, talk) }
+  }
+}
+
+// The row is for a nomination that comes before the one at these positions in the season.
+spec fn Unusable.is_before(self, season: Season, talk: Int, member: Int) -> Bool {
+  every what, each_talk in season.talks {
+    every who, each_member in season.members {
+      if @names(each_member, each_talk) { what < talk or (what == talk and who < member) }
+    }
+  }
+}
+
+// Each row comes strictly after the earlier ones, so none is repeated.
+pub spec fn are_in_order(season: Season, listed: [Unusable]) -> Bool {
+  every at, row in listed {
+    every what, talk in season.talks {
+      every who, member in season.members {
+        if row.names(member, talk) {
+          every earlier in 0..at { listed[earlier].is_before(season, what, who) }
+        }
+      }
+    }
+  }
+}
+
 // They're in the season's order of talks, and within a talk in its order of members.
 pub fn unusable(season: Season) -> List<Unusable> {
+  claim are_listed(season, result)
+  claim if season.has_distinct_talks_and_members() { are_in_order(season, result) }
+
   var listed = List<Unusable>()
-  for talk in season.talks {
-    for member in season.members {
+  for what, talk in season.talks {
+    invariant every row in listed { row.is_true(season) }
+    invariant every done in 0..what {
+      every member in season.members { is_covered(listed, member, season.talks[done]) }
+    }
+
+    invariant if season.has_distinct_talks_and_members() {
+      are_in_order(season, listed) and every row in listed { row.is_before(season, what, 0) }
+    }
+
+    for who, member in season.members {
+      invariant every row in listed { row.is_true(season) }
+      invariant every done in 0..what {
+        every other in season.members { is_covered(listed, other, season.talks[done]) }
+      }
+
+      invariant every done in 0..who { is_covered(listed, season.members[done], talk) }
+      invariant if season.has_distinct_talks_and_members() {
+        are_in_order(season, listed) and every row in listed { row.is_before(season, what, who) }
+      }
+
       if member.nominated_for.has(talk.name) and reason_against(member, talk) is some(reason) {
         listed.push(Unusable { member: member.name, talk: talk.name, reason })
       }
@@ -53,4 +127,56 @@ pub fn unusable(season: Season) -> List<Unusable> {
   }
 
   listed
+}
+
+// A pairing has one row, with its true reason, if it's a nomination that the member couldn't take
+// up. Any other has none.
+pub spec fn are_accounted_for(season: Season, listed: [Unusable]) -> Bool {
+  every talk in season.talks {
+    every member in season.members { is_accounted_for(listed, member, talk) }
+  }
+}
+
+spec fn is_accounted_for(listed: [Unusable], member: Member, talk: Talk) -> Bool {
+  listed.count(row => row.names(member, talk)) == Int(is_unusable(member, talk))
+    and every row in listed {
+      if row.names(member, talk) { row.reason.is_true_of(member, talk) }
+    }
+}
+
+pub proof fn each_is_listed_once(season: Season, listed: [Unusable]) {
+  require season.has_distinct_talks_and_members()
+  require are_listed(season, listed), are_in_order(season, listed)
+
+  claim are_accounted_for(season, listed)
+
+  prove every what in 0..season.talks.size {
+    every who in 0..season.members.size {
+      is_accounted_for(listed, season.members[who], season.talks[what])
+    }
+  } by {
+    one_is_listed_once(season, listed, what, who)
+  }
+}
+
+proof fn one_is_listed_once(season: Season, listed: [Unusable], what: Int, who: Int) {
+  require 0 <= what < season.talks.size, 0 <= who < season.members.size
+  require season.has_distinct_talks_and_members()
+  require are_listed(season, listed), are_in_order(season, listed)
+
+  spec talk = season.talks[what]
+  spec member = season.members[who]
+
+  claim is_accounted_for(listed, member, talk)
+
+  prove every row in listed {
+    if row.names(member, talk) {
+      is_unusable(member, talk) and row.reason.is_true_of(member, talk)
+    }
+  }
+
+  if listed.find_where(row => row.names(member, talk)) is some(first) {
+    prove every at, row in listed { at == first or not row.names(member, talk) }
+    count_differs_at(listed, first, row => row.names(member, talk), _ => false)
+  }
 }

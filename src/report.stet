@@ -6,7 +6,7 @@ import ./names
 import ./nominations { Unusable }
 import ./planner { Plan }
 import ./scoring { Score }
-import ./season { Season, Talk }
+import ./season { Season, Talk, is_eligible }
 import ./shares { Talks }
 import ./validation
 
@@ -85,6 +85,11 @@ pub fn describe(season: Season, plan: Plan) -> Report {
     result.counts_its_speakers()
   }
 
+  claim nominations.are_listed(season, result.unusable_nominations)
+  claim if season.has_distinct_talks_and_members() {
+    nominations.are_in_order(season, result.unusable_nominations)
+  }
+
   held = season.talks_of_each_institute(plan.speakers)
   talks = List.filled_by(season.talks.size, index => {
     slot_of(season, season.talks[index], plan.speakers[index], plan.backups[index])
@@ -149,6 +154,53 @@ pub proof fn the_report_keeps_the_rules(season: Season) {
     validation.names_differ(season)
     prove report.names_the_plan(season, plan)
   }
+}
+
+// Each nomination is either one that the member could take up, or is listed once with its true
+// reason, and never both.
+pub proof fn no_nomination_is_lost(season: Season, plan: Plan) {
+  require validation.is_valid(season)
+
+  claim if describe(season, plan) returns report {
+    nominations.are_accounted_for(season, report.unusable_nominations)
+  }
+
+  if describe(season, plan) returns report {
+    validation.names_differ(season)
+    nominations.each_is_listed_once(season, report.unusable_nominations)
+  }
+}
+
+// The committee is never told that a talk's own speaker or backup can't give it.
+pub proof fn nobody_chosen_is_ruled_out(season: Season) {
+  claim if planner.assign(season) returns plan and describe(season, plan) returns report {
+    every slot in report.talks {
+      every row in report.unusable_nominations {
+        if row.talk == slot.talk { not slot.names(row.member) }
+      }
+    }
+  }
+
+  if planner.assign(season) returns plan and describe(season, plan) returns report {
+    validation.names_differ(season)
+    prove every talk, slot in report.talks {
+      slot.talk == season.talks[talk].name
+        and slot.names_only_the_eligible(season, season.talks[talk])
+    }
+
+    nominations.each_is_listed_once(season, report.unusable_nominations)
+  }
+}
+
+spec fn Slot.names_only_the_eligible(self, season: Season, talk: Talk) -> Bool {
+  every member in season.members {
+    if @names(member.name) { is_eligible(member, talk) }
+  }
+}
+
+spec fn Slot.names(self, member: Str) -> Bool {
+  (@speaker is some(speaker) and speaker.name == member)
+    or any backup in @backups { backup.name == member }
 }
 
 pub fn Report.tables(self) -> Text {

@@ -81,6 +81,10 @@ pub spec fn Season.has_distinct_institutes(self) -> Bool {
   @institutes.all_distinct(institute => institute.name)
 }
 
+pub spec fn Season.has_distinct_talks_and_members(self) -> Bool {
+  @talks.all_distinct(talk => talk.name) and @members.all_distinct(member => member.name)
+}
+
 // `homes` has the position of each member's institute, and no other institute has that name.
 pub spec fn Season.are_homes(self, homes: [Size]) -> Bool {
   homes.size == @members.size and every member, home in homes {

@@ -55,7 +55,7 @@ spec fn counts_all_or_none(institutes: [Institute]) -> Bool {
 pub proof fn names_differ(season: Season) {
   require is_valid(season)
 
-  claim season.has_distinct_institutes()
+  claim season.has_distinct_institutes(), season.has_distinct_talks_and_members()
   claim every one, member in season.members {
     every other, namesake in season.members {
       if one != other { names.key(member.name) != names.key(namesake.name) }
