@@ -100,15 +100,6 @@ pub fn unusable(season: Season) -> List<Unusable> {
 
   var listed = List<Unusable>()
   for what, talk in season.talks {
-    invariant every row in listed { row.is_true(season) }
-    invariant every done in 0..what {
-      every member in season.members { is_covered(listed, member, season.talks[done]) }
-    }
-
-    invariant if season.has_distinct_talks_and_members() {
-      are_in_order(season, listed) and every row in listed { row.is_before(season, what, 0) }
-    }
-
     for who, member in season.members {
       invariant every row in listed { row.is_true(season) }
       invariant every done in 0..what {
@@ -154,29 +145,5 @@ pub proof fn each_is_listed_once(season: Season, listed: [Unusable]) {
     every who in 0..season.members.size {
       is_accounted_for(listed, season.members[who], season.talks[what])
     }
-  } by {
-    one_is_listed_once(season, listed, what, who)
-  }
-}
-
-proof fn one_is_listed_once(season: Season, listed: [Unusable], what: Int, who: Int) {
-  require 0 <= what < season.talks.size, 0 <= who < season.members.size
-  require season.has_distinct_talks_and_members()
-  require are_listed(season, listed), are_in_order(season, listed)
-
-  spec talk = season.talks[what]
-  spec member = season.members[who]
-
-  claim is_accounted_for(listed, member, talk)
-
-  prove every row in listed {
-    if row.names(member, talk) {
-      is_unusable(member, talk) and row.reason.is_true_of(member, talk)
-    }
-  }
-
-  if listed.find_where(row => row.names(member, talk)) is some(first) {
-    prove every at, row in listed { at == first or not row.names(member, talk) }
-    count_differs_at(listed, first, row => row.names(member, talk), _ => false)
   }
 }

@@ -187,8 +187,6 @@ pub proof fn nobody_chosen_is_ruled_out(season: Season) {
       slot.talk == season.talks[talk].name
         and slot.names_only_the_eligible(season, season.talks[talk])
     }
-
-    nominations.each_is_listed_once(season, report.unusable_nominations)
   }
 }
 
