@@ -2,11 +2,13 @@
 import time
 import ./planner
 import ./report
-import ./samples { odd_season, random_season }
+import ./samples { add_declines, odd_season, random_season }
 import ./season { Policy, Season }
 
 fn is_eligible(season: Season, who: Int, what: Int) -> Bool {
-  season.members[who].topics.has(season.talks[what].topic) and is_available(season, who, what)
+  season.members[who].topics.has(season.talks[what].topic)
+    and is_available(season, who, what)
+    and not season.members[who].declined.has(season.talks[what].name)
 }
 
 fn is_available(season: Season, who: Int, what: Int) -> Bool {
@@ -87,6 +89,17 @@ pub fn all_plans(season: Season) -> List<List<Size?>> {
 test "a small season gets the best of all possible plans" {
   for seed in 0..600 {
     small = random_season(u64(seed), seed % 6, seed % 9)
+    plans = all_plans(small)
+    speakers = planner.assign(small).speakers
+    expect plans.has(speakers)
+    expect worth(small, speakers) == plans.map(plan => worth(small, plan)).max()
+  }
+}
+
+test "a small season with declines gets the best of all possible plans" {
+  for seed in 0..300 {
+    var small = random_season(u64(seed), seed % 6, seed % 9)
+    add_declines(edit small, u64(seed))
     plans = all_plans(small)
     speakers = planner.assign(small).speakers
     expect plans.has(speakers)
@@ -204,6 +217,7 @@ fn unusable_nominations(season: Season) -> List<(Text, Text, Text)> {
       var faults = List<Text>()
       if not member.topics.has(season.talks[what].topic) { faults.push("topic") }
       if not is_available(season, who, what) { faults.push("dates") }
+      if member.declined.has(name) { faults = ["declined"] }
       if not faults.is_empty() { found.push_unique((what, who, faults.join(" and "))) }
     }
   }
@@ -213,6 +227,7 @@ fn unusable_nominations(season: Season) -> List<(Text, Text, Text)> {
 
 test "the report lists just the nominations that can't be used" (seed: u64) {
   var drawn = random_season(seed, each(2, 12), 30)
+  if each(false, true) { add_declines(edit drawn, seed) }
   for edit member in drawn.members {
     member.nominated_for = member.nominated_for.reversed() + member.nominated_for
   }

@@ -6,7 +6,7 @@ import ./season { Member, Season, Talk, is_eligible }
 
 pub data Unusable { member: Text, talk: Text, reason: Reason }
 
-pub type Reason = topic | dates | topic_and_dates
+pub type Reason = topic | dates | topic_and_dates | declined
 
 pub Reason is Json { topic_and_dates as "topic and dates" }
 
@@ -16,23 +16,29 @@ pub Reason is Shown {
       :topic => "topic"
       :dates => "dates"
       :topic_and_dates => "topic and dates"
+      :declined => "declined"
     }
   }
 }
 
-// The reason names all that rules the member out, and nothing else.
+// A decline replaces any other reason. Otherwise the reason names all that rules the member out,
+// and nothing else.
 spec fn Reason.is_true_of(self, member: Member, talk: Talk) -> Bool {
+  if member.declined.has(talk.name) { return self is :declined }
   is_available = every day in talk.dates.from.day_number()..=talk.dates.to.day_number() {
     dates.is_in_any(member.available, day)
   }
 
-  (self is :dates) == member.topics.has(talk.topic) and (self is :topic) == is_available
+  self is not :declined
+    and (self is :dates) == member.topics.has(talk.topic)
+    and (self is :topic) == is_available
 }
 
 fn reason_against(member: Member, talk: Talk) -> Reason? {
   claim (result is none) == is_eligible(member, talk)
   claim if result is some(reason) { reason.is_true_of(member, talk) }
 
+  if member.declined.has(talk.name) { return :declined }
   match (member.topics.has(talk.topic), dates.covers(member.available, talk.dates)) {
     (true, true) => none
     (false, true) => :topic

@@ -34,3 +34,10 @@ test "each is listed once, in the season's order of talks and then of members" {
   expect lines(season_of([talk("B", "top"), talk("A", "top")], members))
     == ["Zoë, B: topic", "Ann, B: topic", "Zoë, A: topic", "Ann, A: topic"]
 }
+
+test "a decline replaces any other reason, for that talk alone" {
+  ann = Member { ..nominee("Ann", ["A", "B"]), declined: ["A"] }
+  bo = Member { ..nominee("Bo", ["A", "B"]), topics: [], available: [], declined: ["A", "A"] }
+  expect lines(season_of([talk("A"), talk("B")], [ann, bo]))
+    == ["Ann, A: declined", "Bo, A: declined", "Bo, B: topic and dates"]
+}

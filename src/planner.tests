@@ -187,3 +187,10 @@ test "over many seasons, a tie goes to each member about as often" {
 
   expect wins.size == 3 and wins.all((_, count) => 160 <= count <= 240)
 }
+
+test "a member who declines a talk is neither its speaker nor a backup, but may have another" {
+  ann = Member { ..served("Ann", "CERN", 12), declined: ["A"], nominated_for: ["A"] }
+  plan = assign(season_of([talk("A")], [ann, member("Bo")]))
+  expect plan.speakers == [1] and plan.backups == [[]]
+  expect speaker_names(season_of([talk("A"), talk("B")], [ann])) == ["nobody", "Ann"]
+}

@@ -81,6 +81,14 @@ fn random_period(edit rng: random.Rng, longest: Int) -> Period {
   days(from, from + rng.below(longest))
 }
 
+// Has each member decline about one talk in five.
+pub fn add_declines(edit season: Season, seed: u64) {
+  var rng = random.new(seed +% 1)
+  for edit each_member in season.members {
+    each_member.declined = season.talks.filter(_ => rng.below(5) == 0).map(chosen => chosen.name)
+  }
+}
+
 // A season under any policy, in which many members tie, and many past talks are recent or to come.
 pub fn odd_season(seed: u64, talk_count: Size, member_count: Size, policy: Policy) -> Season {
   var odd = random_season(seed, talk_count, member_count), rng = random.new(~seed)

@@ -57,11 +57,14 @@ pub data Member {
   service_months: Months = 0,
   job_hunting: Bool = false,
   past_talks: List<Date> = [],
+  declined: List<Name> = [],  // Talks that they won't give, whether or not they were invited.
 }
 
-// The talk is on one of the member's topics, and they're available on each of its days.
+// The talk is on one of the member's topics, they haven't declined it, and they're available on
+// each of its days.
 pub spec fn is_eligible(member: Member, talk: Talk) -> Bool {
   member.topics.has(talk.topic)
+    and not member.declined.has(talk.name)
     and every day in talk.dates.from.day_number()..=talk.dates.to.day_number() {
       dates.is_in_any(member.available, day)
     }
@@ -70,7 +73,7 @@ pub spec fn is_eligible(member: Member, talk: Talk) -> Bool {
 pub fn Member.can_give(self, talk: Talk) -> Bool {
   claim result == is_eligible(self, talk)
 
-  @topics.has(talk.topic) and dates.covers(@available, talk.dates)
+  @topics.has(talk.topic) and dates.covers(@available, talk.dates) and not @declined.has(talk.name)
 }
 
 internal fn Season.listed_members(self, institute: Institute) -> Int {

@@ -40,7 +40,8 @@ pub spec fn is_valid(season: Season) -> Bool {
 spec fn uses_declared_names(season: Season, member: Member) -> Bool {
   season.institutes.map(institute => institute.name).has(member.institute)
     and (every topic in member.topics { season.topics.has(topic) })
-    and every name in member.nominated_for { season.talks.map(talk => talk.name).has(name) }
+    and (every name in member.nominated_for { season.talks.map(talk => talk.name).has(name) })
+    and every name in member.declined { season.talks.map(talk => talk.name).has(name) }
 }
 
 spec fn counts_its_members(season: Season, institute: Institute) -> Bool {
@@ -84,6 +85,7 @@ pub fn validate(season: Season) {
     institutes.look_up(member.institute, member.name)
     topics.look_up_all(member.topics, member.name)
     talks.look_up_all(member.nominated_for, member.name)
+    talks.look_up_all(member.declined, member.name)
   }
 
   for at, institute in season.institutes {

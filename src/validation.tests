@@ -46,6 +46,11 @@ test "a misspelled name is refused wherever it's used" {
   )
 }
 
+test "a declined talk has to be one of the season's" {
+  cy = Member { ..member("Cy"), declined: ["A", "a"] }
+  expect validate(season_of([talk("A")], [cy])) fails :unknown(:talk, "a", "Cy")
+}
+
 test "a head count includes the members who are listed" {
   var counted = sound_season()
   counted.institutes[0].membership = 2
