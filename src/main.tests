@@ -155,6 +155,43 @@ test "a talk isn't given to a member whose name shows nothing" with scenarios {
   with_tool(() => expect_refusal("Emi Sato", "\u{200e}", `"members[4].name": can't be blank`))
 }
 
+// The change that adds a field to the example's talk or member of this name.
+fn field(name: Str, key: Str, value: Str) -> (Text, Text) {
+  ("\"name\": \"{name}\"", "\"name\": \"{name}\", \"{key}\": {value}")
+}
+
+fn invite(talk: Str, member: Str) -> (Text, Text) { field(talk, "invited", "\"{member}\"") }
+
+fn run_example(changes: [(Text, Text)]) -> CommandResult {
+  run_command("", input: example_with(changes.map(change => (change.0[..], change.1[..]))))
+}
+
+fn refusal(message: Str) -> CommandResult {
+  CommandResult { exit_code: 1, stderr: "talks: {message}\n" }
+}
+
+test "an invitation to a stranger is refused, and so is a member's second" with scenarios {
+  twice = [
+    invite("Moriond Higgs", "Chen Wei"),
+    invite("Moriond top", "Ada Okafor"),
+    invite("EPS Higgs", "Chen Wei"),
+  ]
+
+  with_tool(() => {
+    expect run_example([invite("EPS Higgs", "Chen")])
+      == refusal(`"EPS Higgs" names an unknown member, "Chen"`)
+    expect run_example(twice)
+      == refusal(`"Chen Wei" is invited to both "Moriond Higgs" and "EPS Higgs"`)
+  })
+}
+
+test "null invites nobody" with scenarios {
+  with_tool(() => {
+    expect run_example([field("EPS Higgs", "invited", "null")])
+      == CommandResult { stdout: example_plan }
+  })
+}
+
 test "a missing file or a wrong option exits with 2" with scenarios {
   with_tool(() => {
     expect run_command("x")

@@ -13,6 +13,10 @@ pub fn days(from: Int, to: Int) -> Period { Period { from: day(from), to: day(to
 
 pub fn talk(name: Name, topic: Name = "higgs") -> Talk { Talk { name, topic, dates: days(10, 12) } }
 
+pub fn invitation(name: Name, invited: Name, topic: Name = "higgs") -> Talk {
+  Talk { ..talk(name, topic), invited }
+}
+
 // A senior member with nothing for or against them, who is free all year.
 pub fn member(name: Name, institute: Name = "CERN", take topics: List<Name> = ["higgs"]) -> Member {
   Member { name, institute, stage: :senior, topics, available: [days(0, 365)] }

@@ -44,7 +44,8 @@ pub data Institute {
 pub data Talk {
   name: Name,
   topic: Name,
-  dates: Period,  // The speaker is needed on all of these days.
+  dates: Period,          // The speaker is needed on all of these days.
+  invited: Name? = none,  // The member who was asked to give it.
 }
 
 pub data Member {

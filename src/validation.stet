@@ -1,6 +1,6 @@
 // Finds the slips in a season that would otherwise change the plan without anyone noticing.
 import ./names
-import ./season { Institute, Member, Name, Season }
+import ./season { Institute, Member, Name, Season, Talk }
 
 pub type Kind = topic | institute | talk | member
 
@@ -9,6 +9,7 @@ pub type Mistake =
   | unknown(kind: Kind, name: Text, used_by: Text)
   | membership_too_small(institute: Text, listed: Int)
   | membership_missing(institute: Text, given_by: Text)
+  | invited_twice(member: Text, first: Text, second: Text)
 
 pub Mistake is Shown {
   fn text(self) -> Text {
@@ -20,21 +21,29 @@ pub Mistake is Shown {
       :membership_missing(institute, given_by) =>
         "\"{institute}\" has no membership, though \"{given_by}\" has one: "
           + "give it for every institute or for none"
+      :invited_twice(member, first, second) =>
+        "\"{member}\" is invited to both \"{first}\" and \"{second}\""
     }
   }
 }
 
-// Nothing is listed twice, all that's mentioned is declared, and no head count is too small or
-// missing.
+// Nothing is listed twice, all that's mentioned is declared, no head count is too small or missing,
+// and nobody has two invitations.
 pub spec fn is_valid(season: Season) -> Bool {
   names.are_distinct(season.topics)
     and names.are_distinct(season.institutes.map(institute => institute.name))
     and names.are_distinct(season.talks.map(talk => talk.name))
     and names.are_distinct(season.members.map(member => member.name))
-    and (every talk in season.talks { season.topics.has(talk.topic) })
+    and (every talk in season.talks { mentions_declared_names(season, talk) })
     and (every member in season.members { uses_declared_names(season, member) })
     and (every institute in season.institutes { counts_its_members(season, institute) })
     and counts_all_or_none(season.institutes)
+    and invites_nobody_twice(season.talks)
+}
+
+spec fn mentions_declared_names(season: Season, talk: Talk) -> Bool {
+  season.topics.has(talk.topic)
+    and if talk.invited is some(name) { season.members.map(member => member.name).has(name) }
 }
 
 spec fn uses_declared_names(season: Season, member: Member) -> Bool {
@@ -51,6 +60,14 @@ spec fn counts_its_members(season: Season, institute: Institute) -> Bool {
 spec fn counts_all_or_none(institutes: [Institute]) -> Bool {
   (every institute in institutes { institute.membership is not none })
     or every institute in institutes { institute.membership is none }
+}
+
+pub spec fn invites_nobody_twice(talks: [Talk]) -> Bool {
+  every at, talk in talks {
+    every earlier in 0..at {
+      talk.invited is none or talks[earlier].invited != talk.invited
+    }
+  }
 }
 
 pub proof fn names_differ(season: Season) {
@@ -71,12 +88,13 @@ pub fn validate(season: Season) {
   topics = declare(:topic, season.topics)
   institutes = declare(:institute, season.institutes.map(institute => institute.name))
   talks = declare(:talk, season.talks.map(talk => talk.name))
-  _ = declare(:member, season.members.map(member => member.name))
+  members = declare(:member, season.members.map(member => member.name))
 
   for at, talk in season.talks {
-    invariant every done in 0..at { season.topics.has(season.talks[done].topic) }
+    invariant every done in 0..at { mentions_declared_names(season, season.talks[done]) }
 
     topics.look_up(talk.topic, talk.name)
+    if talk.invited is some(name) { members.look_up(name, talk.name) }
   }
 
   for at, member in season.members {
@@ -97,8 +115,21 @@ pub fn validate(season: Season) {
     }
   }
 
+  check_invited_once(season.talks)
+
   // This comes last, so that any other mistake is named first.
   check_head_counts(season.institutes)
+}
+
+fn check_invited_once(talks: [Talk]) {
+  claim succeeds == invites_nobody_twice(talks)
+
+  for at, talk in talks {
+    name = talk.invited else continue
+    if talks[..at].first_where(earlier => earlier.invited == name) is some(first) {
+      fail Mistake.invited_twice(name, first.name, talk.name)
+    }
+  }
 }
 
 // An institute's listed members are only its hopeful ones, so beside the others' head counts they

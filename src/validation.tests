@@ -1,4 +1,4 @@
-import ./samples { member, season_of, talk }
+import ./samples { invitation, member, season_of, talk }
 
 fn sound_season() -> Season {
   season_of([talk("A")], [member("Zoë"), season.Member { ..member("Bo"), nominated_for: ["A"] }])
@@ -51,6 +51,19 @@ test "a declined talk has to be one of the season's" {
   expect validate(season_of([talk("A")], [cy])) fails :unknown(:talk, "a", "Cy")
 }
 
+test "an invited member has to be one of the season's, spelled the same" {
+  validate(season_of([invitation("A", "Cy"), talk("B"), talk("C")], [member("Cy")]))
+  misspelled = season_of([invitation("A", "cy")], [member("Cy")])
+  expect validate(misspelled) fails :unknown(:member, "cy", "A")
+}
+
+test "a member with several invitations is refused by the first two, even if they've lapsed" {
+  talks = [invitation("D", "Bo"), invitation("C", "Cy"), invitation("B", "Cy")]
+  more = [invitation("A", "Cy"), invitation("E", "Bo")]
+  members = [member("Bo"), Member { ..member("Cy"), declined: each([], ["C", "B"]) }]
+  expect validate(season_of(talks[..] + more, members)) fails :invited_twice("Cy", "C", "B")
+}
+
 test "a head count includes the members who are listed" {
   var counted = sound_season()
   counted.institutes[0].membership = 2
@@ -83,5 +96,7 @@ test "any other mistake is named ahead of a missing head count" {
   mixed = with_head_counts([none, 2, 0, 9])
   expect validate(Season { ..mixed, topics: ["higgs", "Higgs"] }) fails :duplicate(:topic, "Higgs")
   expect validate(Season { ..mixed, talks: [talk("B")] }) fails :unknown(:talk, "A", "Bo")
+  twice = Season { ..mixed, talks: [invitation("A", "Bo"), invitation("B", "Bo")] }
+  expect validate(twice) fails :invited_twice("Bo", "A", "B")
   expect validate(with_head_counts([none, 1, 0, 9])) fails :membership_too_small("CERN", 2)
 }
