@@ -2,13 +2,13 @@
 pub module
 
 import ./src/dates
+import ./src/flows
 import ./src/nominations
 import ./src/planner
 import ./src/report
 import ./src/scoring
 import ./src/season
 import ./src/shares
-import ./src/solver
 import ./src/validation
 
 // What the speakers committee supplies.
@@ -38,7 +38,7 @@ pub type Reason = nominations.Reason
 // Why a season may be refused.
 pub type Mistake = validation.Mistake
 pub type Kind = validation.Kind
-pub type TooLarge = solver.TooLarge
+pub type TooLarge = flows.TooLarge
 
 // Chooses the speakers and their backups. It fills as many talks as can be filled, and of the ways
 // to do that, takes one with the highest total of scores less institute costs.

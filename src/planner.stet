@@ -16,7 +16,7 @@ pub data Plan {
 }
 
 // Fills as many talks as can be filled. Of the ways to do that, it takes one with the highest total
-// of scores less institute costs. It fails with a validation.Mistake or a solver.TooLarge.
+// of scores less institute costs. It fails with a validation.Mistake or a flows.TooLarge.
 pub fn assign(season: Season) -> Plan {
   claim (fails validation.Mistake) == not validation.is_valid(season)
   claim if succeeds { is_allowed(season, result.speakers) }

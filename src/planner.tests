@@ -1,4 +1,5 @@
 import random
+import ./flows
 import ./samples { count_the_rest, day, days, member, odd_season, season_of, talk }
 import ./season { Institute, Member, Months, Name, Policy }
 
@@ -122,7 +123,7 @@ test "scores that are over 32 bits apart are refused, and not wrapped" {
     policy: Policy { past_talk: 65_535 },
   }
 
-  expect assign(extreme) fails solver.TooLarge {}
+  expect assign(extreme) fails flows.TooLarge {}
 
   // A mistake is found before any planning.
   institutes = extreme.institutes + [Institute { name: "DESY", membership: 5 }]

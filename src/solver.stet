@@ -1,12 +1,8 @@
-// Chooses all the speakers together, as a minimum-cost flow. A filled talk is one unit of flow:
-//
-//     source -> talk -> member -> institute -> sink
-//
-// Every edge carries at most one unit. A talk has an edge to each member who can give it, which
-// costs less the better they score. An institute has an edge to the sink for its first talk, a
-// dearer one for its second, and so on. The flow is as large as it can be, whatever that costs.
-import graph
+// Chooses all the speakers together, as a minimum-cost flow. A pairing costs less the better the
+// member scores, and each further seat for an institute is dearer. The flow is as large as it can
+// be, whatever that costs.
 import ./fairness { Prices }
+import ./flows { Network, Pairing }
 import ./lottery
 import ./scoring
 import ./season { Season }
@@ -17,18 +13,6 @@ pub data Solution {
   contested: List<Bool>,  // The evidence that no more can be filled, for `guarantees` to check.
   prices: Prices,         // The evidence that the total is the best, for `fairness` to check.
 }
-
-// The flow library counts costs in 32 bits, and has room for 2^30 edges.
-pub data TooLarge {}
-
-pub TooLarge is Shown {
-  fn text(self) -> LogLine { "the season is too large, or its scores are too far apart" }
-}
-
-type Pairing { talk: Size, member: Size, points: Int }
-
-// One of the talks that an institute could get. `nth` counts from 1.
-type Seat { institute: Size, nth: Int }
 
 // The season has to be valid.
 pub fn solve(season: Season) -> Solution {
@@ -56,40 +40,20 @@ pub fn solve(season: Season) -> Solution {
 }
 
 fn solve_in_order(season: Season) -> Solution {
-  homes = season.institute_of_each_member()
   pairings = eligible_pairings(season)
-  seats = possible_seats(season)
-
-  // The talks are the first nodes, and the pairings and then the seats are the first edges.
-  first_member = season.talks.size
-  first_institute = first_member + season.members.size
-  source = first_institute + season.institutes.size
-  sink = source + 1
-
-  var edges = List<(Int, Int)>()
-  for pairing in pairings { edges.push((pairing.talk, first_member + pairing.member)) }
-  for seat in seats { edges.push((first_institute + seat.institute, sink)) }
-  for talk in 0..season.talks.size { edges.push((source, talk)) }
-  for member, home in homes { edges.push((first_member + member, first_institute + home)) }
-  network = graph.Network.from_edges(sink + 1, edges) else fail TooLarge {}
-  capacities = List.filled(edges.size, u32(1))
+  network = Network(season, pairings)
 
   // A talk that can't be filled is nobody's share, so the others have to be counted first.
-  divided = shares.divide(season, network.max_flow(source, sink, capacities).total)
+  (filled, contested) = network.most_filled()
+  divided = shares.divide(season, filled)
 
   step = season.policy.institute_step
-  var costs = from_zero(pairings.map(pairing => -pairing.points))
-  costs.append(from_zero(seats.map(seat => divided[seat.institute].cost(seat.nth, step))))
-  costs.grow_to(edges.size, 0)
-  flow = network.min_cost_flow(source, sink, capacities, costs, Int.max_value())
+  speakers = network.cheapest(
+    pairing => -pairing.points,
+    seat => divided[seat.institute].cost(seat.nth, step),
+  )
 
-  var speakers = List<Size?>.filled(season.talks.size, none)
-  for edge, pairing in pairings {
-    if flow.edge_flows[edge] > 0 { speakers[pairing.talk] = pairing.member }
-  }
-
-  prices = find_prices(season, pairings, divided, speakers)
-  Solution { speakers, contested: copy flow.is_source_side[..season.talks.size], prices }
+  Solution { speakers, contested, prices: find_prices(season, pairings, divided, speakers) }
 }
 
 // The flow library doesn't return prices, so they're read from each node's distance in the network
@@ -175,21 +139,4 @@ fn eligible_pairings(season: Season) -> List<Pairing> {
   }
 
   pairings
-}
-
-// An institute has a seat for each of its members, so its share never keeps a talk empty.
-fn possible_seats(season: Season) -> List<Seat> {
-  var seats = List<Seat>()
-  for index, institute in season.institutes {
-    for nth in 1..=season.listed_members(institute) { seats.push(Seat { institute: index, nth }) }
-  }
-
-  seats
-}
-
-// The flow library takes no negative costs. Each unit crosses exactly one pairing and one seat, so
-// shifting all the costs of either kind doesn't change which of the largest flows is cheapest.
-fn from_zero(costs: [Int]) -> List<u32> {
-  lowest = costs.min() else return []
-  costs.map(cost => u32.of(cost - lowest) else fail TooLarge {})
 }
