@@ -41,7 +41,8 @@ pub type Kind = validation.Kind
 pub type TooLarge = flows.TooLarge
 
 // Chooses the speakers and their backups. It fills as many talks as can be filled, and of the ways
-// to do that, takes one with the highest total of scores less institute costs.
+// to do that, keeps the most invitations. Of those, it takes one with the highest total of scores
+// less institute costs.
 pub fn assign(season: Season) -> Plan fails Mistake | TooLarge {
   // So all that's proved of the planner holds for a caller too.
   claim if succeeds { planner.assign(season) returns plan and result == plan }

@@ -1,8 +1,11 @@
-// A plan's total, and the check that no plan which fills as many talks has a higher one.
+// A plan's total, and the checks that no plan which fills as many talks keeps more invitations, or
+// keeps as many and has a higher total.
 //
 // The evidence is a price for each talk, member and institute. No pairing may score more than its
 // three prices, which puts a ceiling on every plan's total. A plan that reaches it is the best.
+// Invitations are counted in the same way, with prices of their own.
 import ./guarantees { filled_count, is_allowed, may_give }
+import ./invitations { is_kept, keeps_the_most, kept_count }
 import ./scoring
 import ./season { Season }
 import ./shares { Share }
@@ -37,10 +40,12 @@ pub spec fn cost_of(season: Season, share: Share, count: Int) -> Int {
   cost_of(season, share, count - 1) + share.exact_cost(count, season.policy.institute_step)
 }
 
-// No plan that fills as many talks has a higher total.
+// No plan that fills as many talks and keeps as many invitations has a higher total.
 pub spec fn is_best(season: Season, shares: [Share], speakers: [Size?]) -> Bool {
   every other: List<Size?> {
-    if is_allowed(season, other) and filled_count(other) == filled_count(speakers) {
+    if is_allowed(season, other)
+        and filled_count(other) == filled_count(speakers)
+        and kept_count(season, other) == kept_count(season, speakers) {
       total(season, shares, other) <= total(season, shares, speakers)
     }
   }
@@ -50,7 +55,8 @@ pub data Prices {
   talks: List<Int>,
   members: List<Int>,
   institutes: List<Int>,
-  empty_talk: Int,  // The price of each empty talk. No talk is cheaper.
+  empty_talk: Int,      // The price of each empty talk. No talk is cheaper.
+  invitation: Int = 0,  // What a pairing scores on top of its points for keeping one.
 }
 
 // Whether the prices show that these speakers have the best total.
@@ -79,6 +85,33 @@ pub fn passes_check(season: Season, shares: [Share], speakers: [Size?], prices: 
   }
 
   passes
+}
+
+// Whether the prices show that these speakers keep the most invitations. A season with no
+// invitations needs none.
+pub fn passes_kept_check(season: Season, speakers: [Size?], evidence: Prices?) -> Bool {
+  claim if result and is_allowed(season, speakers) { keeps_the_most(season, speakers) }
+
+  prices = evidence else return not season.has_invitations()
+  prices.members.size == season.members.size
+    and check_talks(speakers, prices)
+    and check_members(speakers, prices)
+    and check_invitations(season, speakers, prices)
+}
+
+// A pairing counts 1 if it keeps an invitation. None counts more than the prices of its talk and
+// member, and each one that's chosen counts just that.
+fn check_invitations(season: Season, speakers: [Size?], prices: Prices) -> Bool {
+  for talk_index, talk in season.talks {
+    for member_index, member in season.members {
+      if not member.can_give(talk) { continue }
+      kept = Int(talk.invites(member))
+      price = prices.talks[talk_index] + prices.members[member_index]
+      if kept > price or (speakers[talk_index] == member_index and kept < price) { return false }
+    }
+  }
+
+  true
 }
 
 fn check_talks(speakers: [Size?], prices: Prices) -> Bool {
@@ -122,6 +155,7 @@ fn check_pairings(season: Season, homes: [Size], speakers: [Size?], prices: Pric
     for member_index, member in season.members {
       if not member.can_give(talk) { continue }
       points = scoring.score(member, talk, season.policy, season.as_of).total()
+        + if talk.invites(member) { prices.invitation } else { 0 }
       price = prices.talks[talk_index]
         + prices.members[member_index]
         + prices.institutes[homes[member_index]]
@@ -173,7 +207,8 @@ pub proof fn a_further_talk_is_charged(
   )
 }
 
-// I never go without a talk that I could give, while a colleague with a lower score gives it.
+// I never go without a talk that I could give, while a colleague with a lower score gives it,
+// unless they were invited to it.
 pub proof fn a_stronger_colleague_is_not_passed_over(
   season: Season,
   shares: [Share],
@@ -184,6 +219,7 @@ pub proof fn a_stronger_colleague_is_not_passed_over(
   require is_allowed(season, speakers), is_best(season, shares, speakers)
   require may_give(season, me, talk), not speakers.has(me)
   require season.is_from(speakers[talk], season.members[me].institute)
+  require keeps_the_most(season, speakers), not is_kept(season, speakers[talk], talk)
 
   claim points_of(season, speakers[talk], talk) >= points_of(season, me, talk)
 

@@ -2,7 +2,7 @@
 import time
 import ./planner
 import ./report
-import ./samples { add_declines, odd_season, random_season }
+import ./samples { add_declines, mid_season, odd_season, random_season }
 import ./season { Policy, Season }
 
 fn is_eligible(season: Season, who: Int, what: Int) -> Bool {
@@ -67,6 +67,22 @@ pub fn worth(season: Season, speakers: [Size?]) -> (Int, Int) {
   (filled, total)
 }
 
+pub fn kept(season: Season, speakers: [Size?]) -> Int {
+  var count = 0
+  for talk, speaker in speakers {
+    member = speaker else continue
+    if season.talks[talk].invited == season.members[member].name { count += 1 }
+  }
+
+  count
+}
+
+// A better plan has a higher rank.
+pub fn rank(season: Season, speakers: [Size?]) -> (Int, Int, Int) {
+  (filled, total) = worth(season, speakers)
+  (filled, kept(season, speakers), total)
+}
+
 pub fn all_plans(season: Season) -> List<List<Size?>> {
   var plans: List<List<Size?>> = [[]]
   for talk in 0..season.talks.size {
@@ -113,6 +129,26 @@ test "a small season gets the best plan under any policy" (seed: u64, policy: Po
     == all_plans(small).map(plan => worth(small, plan)).max()
 }
 
+fn expect_best(small: Season) {
+  plans = all_plans(small)
+  speakers = planner.assign(small).speakers
+  expect plans.has(speakers)
+  expect rank(small, speakers) == plans.map(plan => rank(small, plan)).max()
+}
+
+test "in mid-season, a plan fills the most, then keeps the most, then has the best total" {
+  for seed in 0..1500 {
+    expect_best(mid_season(random_season(u64(seed), seed % 7, seed % 9), u64(seed)))
+  }
+}
+
+test "in mid-season, a small season gets the best plan under any policy" (
+  seed: u64,
+  policy: Policy,
+) {
+  expect_best(mid_season(odd_season(seed, 4, each(3, 6), policy), seed))
+}
+
 // The planner panics if its answer fails a check, so this is also a test that it finds the
 // evidence.
 test "a larger season gets a plan under any policy" (seed: u64, policy: Policy) {
@@ -120,8 +156,14 @@ test "a larger season gets a plan under any policy" (seed: u64, policy: Policy) 
   expect not can_be_improved(odd, planner.assign(odd).speakers)
 }
 
+test "a larger season gets a plan in mid-season too" (seed: u64, policy: Policy) {
+  odd = mid_season(odd_season(seed, 12, each(10, 14, 40), policy), seed)
+  expect not can_be_improved(odd, planner.assign(odd).speakers)
+}
+
 // Looks, by Bellman-Ford, for a chain of changes that fills as many talks and costs less. Each
-// change is an edge from one node to another, with its cost.
+// change is an edge from one node to another, with its cost. An invitation is worth more than all
+// the points of a test's season.
 fn can_be_improved(season: Season, speakers: [Size?]) -> Bool {
   first_member = season.talks.size
   first_institute = first_member + season.members.size
@@ -133,10 +175,12 @@ fn can_be_improved(season: Season, speakers: [Size?]) -> Bool {
   for talk, speaker in speakers {
     changes.push(if speaker is none { (source, talk, 0) } else { (talk, source, 0) })
     for member in 0..season.members.size {
+      is_invited = season.talks[talk].invited == season.members[member].name
+      bonus = if is_invited { 1_000_000_000_000 } else { 0 }
       if speaker == member {
-        changes.push((first_member + member, talk, points(season, member, talk)))
+        changes.push((first_member + member, talk, points(season, member, talk) + bonus))
       } else if is_eligible(season, member, talk) {
-        changes.push((talk, first_member + member, -points(season, member, talk)))
+        changes.push((talk, first_member + member, -points(season, member, talk) - bonus))
       }
     }
   }
@@ -170,6 +214,12 @@ fn can_be_improved(season: Season, speakers: [Size?]) -> Bool {
 
 test "a season of real size can't be improved, even if speakers are scarce" {
   real = random_season(u64(each(0..5)), 40, each(45, 400))
+  expect not can_be_improved(real, planner.assign(real).speakers)
+}
+
+test "nor can one in mid-season" {
+  seed = u64(each(0..5))
+  real = mid_season(random_season(seed, 40, each(45, 400)), seed)
   expect not can_be_improved(real, planner.assign(real).speakers)
 }
 

@@ -2,6 +2,7 @@
 import ./backups
 import ./fairness
 import ./guarantees { filled_count, is_allowed }
+import ./invitations
 import ./names
 import ./season { Season }
 import ./shares { Share }
@@ -15,8 +16,9 @@ pub data Plan {
   shares: List<Share>,        // For each institute.
 }
 
-// Fills as many talks as can be filled. Of the ways to do that, it takes one with the highest total
-// of scores less institute costs. It fails with a validation.Mistake or a flows.TooLarge.
+// Fills as many talks as can be filled. Of the ways to do that, it keeps the most invitations, and
+// of those, takes one with the highest total of scores less institute costs. It fails with a
+// validation.Mistake or a flows.TooLarge.
 pub fn assign(season: Season) -> Plan {
   claim (fails validation.Mistake) == not validation.is_valid(season)
   claim if succeeds { is_allowed(season, result.speakers) }
@@ -43,7 +45,10 @@ pub fn assign(season: Season) -> Plan {
     }
   }
 
-  // Nor does one that fills as many have a higher total, with shares of just the filled talks.
+  claim if succeeds { invitations.keeps_the_most(season, result.speakers) }
+
+  // Nor does one that fills and keeps as many have a higher total, with shares of just the filled
+  // talks.
   claim if succeeds {
     shares.are_fair(season, filled_count(result.speakers), result.shares)
   }
@@ -58,6 +63,10 @@ pub fn assign(season: Season) -> Plan {
   solution = solver.solve(season)
   if not guarantees.passes_check(season, solution.speakers, solution.contested) {
     panic("the solver's answer breaks a guarantee")
+  }
+
+  if not fairness.passes_kept_check(season, solution.speakers, solution.kept_prices) {
+    panic("the solver's answer isn't shown to keep the most invitations")
   }
 
   divided = shares.divide(season, solution.speakers.count(speaker => speaker is not none))

@@ -1,6 +1,6 @@
 import random
 import ./flows
-import ./samples { count_the_rest, day, days, member, odd_season, season_of, talk }
+import ./samples { count_the_rest, day, days, invitation, member, odd_season, season_of, talk }
 import ./season { Institute, Member, Months, Name, Policy }
 
 fn speaker_names(season: Season) -> List<Text> {
@@ -194,4 +194,51 @@ test "a member who declines a talk is neither its speaker nor a backup, but may 
   plan = assign(season_of([talk("A")], [ann, member("Bo")]))
   expect plan.speakers == [1] and plan.backups == [[]]
   expect speaker_names(season_of([talk("A"), talk("B")], [ann])) == ["nobody", "Ann"]
+}
+
+test "an invitation is kept against the widest gap in scores that can be planned" {
+  ann = Member { ..member("Ann"), past_talks: List.filled(65_537, day(0)) }
+  extreme = Season {
+    ..season_of([invitation("A", "Ann")], [ann, member("Bo", "DESY")]),
+    policy: Policy { past_talk: 65_535 },
+  }
+
+  expect speaker_names(extreme) == ["Ann"]
+}
+
+test "a lapsed invitation frees both its talk and its member" {
+  ann = Member { ..member("Ann", topics: ["higgs", "top"]), declined: ["A"] }
+  members = [ann, member("Bo"), Member { ..member("Cy", topics: ["top"]), past_talks: [day(0)] }]
+  expect speaker_names(season_of([invitation("A", "Ann"), talk("B", "top")], members))
+    == ["Bo", "Ann"]
+}
+
+test "a talk is filled by moving the fewest speakers, whatever a longer chain would score" {
+  talks = [
+    talk("A", "a"),
+    invitation("B", "Ann", "b"),
+    invitation("C", "Bo", "c"),
+    invitation("D", "Cy", "d"),
+  ]
+  members = [
+    Member { ..member("Ann", topics: ["a", "b"]), nominated_for: ["A"] },
+    member("Bo", topics: ["b", "c"]),
+    member("Cy", topics: ["a", "d"]),
+    Member { ..served("Di", "CERN", 1200), topics: ["c"] },
+    member("Ed", topics: ["d"]),
+  ]
+
+  expect speaker_names(season_of(talks, members)) == ["Cy", "Ann", "Bo", "Ed"]
+}
+
+test "of two empty talks, the one that's filled is the one that moves nobody" {
+  talks = [talk("A", "a"), talk("B", "b"), invitation("C", "Ann", "c")]
+  ann = Member { ..member("Ann", topics: ["b", "c"]), nominated_for: ["B"] }
+  expect speaker_names(season_of(talks, [ann, member("Bo", topics: ["a", "c"])]))
+    == ["Bo", "nobody", "Ann"]
+}
+
+test "a kept speaker makes their institute's next talk dearer" {
+  members = [member("Ann"), served("Bo", "CERN", 9), member("Cy", "DESY"), member("Di", "DESY", [])]
+  expect speaker_names(season_of([invitation("A", "Ann"), talk("B")], members)) == ["Ann", "Cy"]
 }

@@ -93,6 +93,24 @@ pub fn add_declines(edit season: Season, seed: u64) {
   }
 }
 
+// Invites different members to most of the talks, usually one who could give it.
+pub fn add_invitations(edit season: Season, seed: u64) {
+  var rng = random.new(seed +% 2), free = copy season.members
+  rng.shuffle(edit free)
+  for edit each_talk in season.talks {
+    must_stand = rng.below(5) > 0
+    at = free.find_where(candidate => candidate.can_give(each_talk) or not must_stand) else continue
+    if rng.below(4) > 0 { each_talk.invited = free.remove(at).name }
+  }
+}
+
+// A season with declines and invitations.
+pub fn mid_season(take season: Season, seed: u64) -> Season {
+  add_declines(edit season, seed)
+  add_invitations(edit season, seed)
+  season
+}
+
 // A season under any policy, in which many members tie, and many past talks are recent or to come.
 pub fn odd_season(seed: u64, talk_count: Size, member_count: Size, policy: Policy) -> Season {
   var odd = random_season(seed, talk_count, member_count), rng = random.new(~seed)

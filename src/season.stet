@@ -77,6 +77,10 @@ pub fn Member.can_give(self, talk: Talk) -> Bool {
   @topics.has(talk.topic) and dates.covers(@available, talk.dates) and not @declined.has(talk.name)
 }
 
+pub fn Talk.invites(self, member: Member) -> Bool { @invited == member.name }
+
+pub fn Season.has_invitations(self) -> Bool { @talks.any(talk => talk.invited is not none) }
+
 internal fn Season.listed_members(self, institute: Institute) -> Int {
   @members.count(member => member.institute == institute.name)
 }

@@ -1,9 +1,13 @@
 // Chooses all the speakers together, as a minimum-cost flow. A pairing costs less the better the
 // member scores, and each further seat for an institute is dearer. The flow is as large as it can
 // be, whatever that costs.
+//
+// Invitations outrank any number of points, which one flow with costs of 32 bits can't express. So
+// a first flow keeps as many as it can, and its prices limit the second to the plans that do as
+// well.
 import ./fairness { Prices }
-import ./flows { Network, Pairing }
-import ./lottery
+import ./flows { Limits, Network, Pairing, Seat }
+import ./lottery { Draw }
 import ./scoring
 import ./season { Season }
 import ./shares { Share }
@@ -11,6 +15,7 @@ import ./shares { Share }
 pub data Solution {
   speakers: List<Size?>,
   contested: List<Bool>,  // The evidence that no more can be filled, for `guarantees` to check.
+  kept_prices: Prices?,   // The evidence that no more invitations can be kept, if there are any.
   prices: Prices,         // The evidence that the total is the best, for `fairness` to check.
 }
 
@@ -30,22 +35,36 @@ pub fn solve(season: Season) -> Solution {
   Solution {
     speakers: talks.places.map(place => drawn.speakers[place].map(member => members.items[member])),
     contested: talks.places.map(place => drawn.contested[place]),
-    prices: Prices {
-      talks: talks.places.map(place => drawn.prices.talks[place]),
-      members: members.places.map(place => drawn.prices.members[place]),
-      institutes: institutes.places.map(place => drawn.prices.institutes[place]),
-      empty_talk: drawn.prices.empty_talk,
-    },
+    kept_prices: drawn.kept_prices.map(prices => undrawn(prices, talks, members, institutes)),
+    prices: undrawn(drawn.prices, talks, members, institutes),
+  }
+}
+
+// Puts prices back in the season's order.
+fn undrawn(prices: Prices, talks: Draw, members: Draw, institutes: Draw) -> Prices {
+  Prices {
+    ..prices,
+    talks: talks.places.map(place => prices.talks[place]),
+    members: members.places.map(place => prices.members[place]),
+    institutes: institutes.places.map(place => prices.institutes[place]),
   }
 }
 
 fn solve_in_order(season: Season) -> Solution {
   pairings = eligible_pairings(season)
-  network = Network(season, pairings)
+  var network = Network(season, pairings)
 
   // A talk that can't be filled is nobody's share, so the others have to be counted first.
   (filled, contested) = network.most_filled()
   divided = shares.divide(season, filled)
+
+  var kept_prices: Prices? = none
+  if season.has_invitations() {
+    keeping = network.cheapest(pairing => -Int(pairing.is_invited), _ => 0)
+    prices = find_kept_prices(season, pairings, keeping)
+    network = Network(season, pairings, limits_of(prices, pairings, filled))
+    kept_prices = prices
+  }
 
   step = season.policy.institute_step
   speakers = network.cheapest(
@@ -53,12 +72,59 @@ fn solve_in_order(season: Season) -> Solution {
     seat => divided[seat.institute].cost(seat.nth, step),
   )
 
-  Solution { speakers, contested, prices: find_prices(season, pairings, divided, speakers) }
+  prices = find_prices(season, pairings, divided, speakers)
+  Solution { speakers, contested, kept_prices, prices }
+}
+
+// A plan keeps the most invitations exactly if it reaches the ceiling that these prices set: each
+// of its pairings is worth its price, and it leaves out no talk or member that has a price to lose.
+fn limits_of(kept: Prices, pairings: [Pairing], filled: Int) -> Limits {
+  Limits {
+    filled,
+    pairings: pairings.map(pairing => {
+      Int(pairing.is_invited) == kept.talks[pairing.talk] + kept.members[pairing.member]
+    }),
+    talks: kept.talks.map(price => price > kept.empty_talk),
+    members: kept.members.map(price => price > 0),
+  }
+}
+
+// Here a kept invitation is worth 1, and nothing else counts.
+fn find_kept_prices(season: Season, pairings: [Pairing], speakers: [Size?]) -> Prices {
+  read_prices(season, pairings, speakers, 1, _ => 0, _ => 0)
+}
+
+fn find_prices(season: Season, pairings: [Pairing], divided: [Share], speakers: [Size?]) -> Prices {
+  step = season.policy.institute_step
+  read_prices(
+    season,
+    pairings,
+    speakers,
+    if season.has_invitations() { widest_gap(season, pairings) } else { 0 },
+    pairing => pairing.points,
+    seat => divided[seat.institute].cost(seat.nth, step),
+  )
+}
+
+// The most by which the totals of two plans that fill as many talks could differ. Neither a seat's
+// number nor a fair share is more than the number of talks.
+fn widest_gap(season: Season, pairings: [Pairing]) -> Int {
+  lowest = pairings.min_by(pairing => pairing.points) else return 0
+  highest = pairings.max_by(pairing => pairing.points) else return 0
+  seat_gap = 2 * season.talks.size * season.policy.institute_step
+  season.talks.size * (highest.points - lowest.points + seat_gap)
 }
 
 // The flow library doesn't return prices, so they're read from each node's distance in the network
 // of changes that could be made to the plan. If the plan isn't the best, no prices pass the check.
-fn find_prices(season: Season, pairings: [Pairing], divided: [Share], speakers: [Size?]) -> Prices {
+fn read_prices(
+  season: Season,
+  pairings: [Pairing],
+  speakers: [Size?],
+  invitation: Int,
+  points: fn(Pairing) -> Int,
+  seat_cost: fn(Seat) -> Int,
+) -> Prices {
   homes = season.institute_of_each_member()
   first_member = season.talks.size
   first_institute = first_member + season.members.size
@@ -72,9 +138,10 @@ fn find_prices(season: Season, pairings: [Pairing], divided: [Share], speakers: 
 
   for pairing in pairings {
     node = first_member + pairing.member
-    changes.push((pairing.talk, node, -pairing.points))
+    worth = points(pairing) + if pairing.is_invited { invitation } else { 0 }
+    changes.push((pairing.talk, node, -worth))
     if speakers[pairing.talk] == pairing.member {
-      changes.push((node, pairing.talk, pairing.points))
+      changes.push((node, pairing.talk, worth))
       is_speaking[pairing.member] = true
     }
   }
@@ -85,12 +152,11 @@ fn find_prices(season: Season, pairings: [Pairing], divided: [Share], speakers: 
     changes.push(if is_speaking[member] { (institute, node, 0) } else { (node, institute, 0) })
   }
 
-  step = season.policy.institute_step
   for institute, held in season.talks_of_each_institute(speakers) {
     node = first_institute + institute
-    changes.push((node, sink, divided[institute].cost(held + 1, step)))
+    changes.push((node, sink, seat_cost(Seat { institute, nth: held + 1 })))
     if held > 0 {
-      changes.push((sink, node, -divided[institute].cost(held, step)))
+      changes.push((sink, node, -seat_cost(Seat { institute, nth: held })))
     }
   }
 
@@ -104,6 +170,7 @@ fn find_prices(season: Season, pairings: [Pairing], divided: [Share], speakers: 
     }),
     institutes: distances[first_institute..source].map(distance => distances[sink] - distance),
     empty_talk: distances[source] - distances[sink],
+    invitation,
   }
 }
 
@@ -134,7 +201,8 @@ fn eligible_pairings(season: Season) -> List<Pairing> {
     for member_index, member in season.members {
       if not member.can_give(talk) { continue }
       points = scoring.score(member, talk, season.policy, season.as_of).total()
-      pairings.push(Pairing { talk: talk_index, member: member_index, points })
+      is_invited = talk.invites(member)
+      pairings.push(Pairing { talk: talk_index, member: member_index, points, is_invited })
     }
   }
 

@@ -1,5 +1,5 @@
-import ./model { all_plans, worth }
-import ./samples { random_season }
+import ./model { all_plans, rank, worth }
+import ./samples { mid_season, random_season }
 
 test "prices that pass the check are found for each best plan, and for no other" {
   for seed in 0..40 {
@@ -12,6 +12,26 @@ test "prices that pass the check are found for each best plan, and for no other"
       prices = find_prices(small, eligible_pairings(small), divided, plan)
       expect fairness.passes_check(small, divided, plan, prices)
         == rivals.all(rival => rival.1 <= total)
+    }
+  }
+}
+
+test "in mid-season, both checks pass for each best plan, and not for any other" {
+  for seed in 0..60 {
+    small = mid_season(random_season(u64(seed), 3, 6), u64(seed))
+    pairings = eligible_pairings(small)
+    plans = all_plans(small)
+    for plan in plans {
+      (filled, kept, total) = rank(small, plan)
+      rivals = plans.map(rival => rank(small, rival)).filter(rival => rival.0 == filled)
+      keeps_most = fairness.passes_kept_check(small, plan, find_kept_prices(small, pairings, plan))
+      expect keeps_most == rivals.all(rival => rival.1 <= kept)
+      if not keeps_most { continue }
+
+      divided = shares.divide(small, filled)
+      prices = find_prices(small, pairings, divided, plan)
+      expect fairness.passes_check(small, divided, plan, prices)
+        == rivals.all(rival => rival.1 < kept or rival.2 <= total)
     }
   }
 }
