@@ -1,6 +1,8 @@
 import random
 import ./flows
-import ./samples { count_the_rest, day, days, invitation, member, odd_season, season_of, talk }
+import ./samples {
+  count_the_rest, day, days, invitation, member, mid_season, odd_season, season_of, talk,
+}
 import ./season { Institute, Member, Months, Name, Policy }
 
 fn speaker_names(season: Season) -> List<Text> {
@@ -241,4 +243,60 @@ test "of two empty talks, the one that's filled is the one that moves nobody" {
 test "a kept speaker makes their institute's next talk dearer" {
   members = [member("Ann"), served("Bo", "CERN", 9), member("Cy", "DESY"), member("Di", "DESY", [])]
   expect speaker_names(season_of([invitation("A", "Ann"), talk("B")], members)) == ["Ann", "Cy"]
+}
+
+// Scores differ by whole steps or not at all, so members tie even across institutes.
+fn tied_season(seed: u64, member_count: Size) -> Season {
+  var tied = odd_season(seed, 6, member_count, Policy { student: 200, nomination: 200 })
+  for edit institute in tied.institutes { institute.membership = 100 }
+  for edit each_member in tied.members {
+    each_member = Member { ..each_member, service_months: 0, job_hunting: false, past_talks: [] }
+  }
+
+  tied
+}
+
+fn with_speakers_invited(take season: Season, plan: Plan) -> Season {
+  for at, speaker in plan.speakers {
+    season.talks[at].invited = speaker.map(who => season.members[who].name)
+  }
+
+  season
+}
+
+test "a declined talk goes to its first backup, even in a tie, and nobody else moves" (seed: u64) {
+  var before = tied_season(seed, each(8, 25))
+  if each(false, true) { before = mid_season(before, seed) }
+  plan = assign(before)
+  invited = with_speakers_invited(before, plan)
+  expect assign(invited) == plan
+
+  for at, speaker in plan.speakers {
+    who = speaker else continue
+    backup = plan.backups[at].first() else continue
+    var after = copy invited, expected = copy plan.speakers
+    after.members[who].declined.push(after.talks[at].name)
+    expected[at] = backup
+    expect assign(after).speakers == expected
+  }
+}
+
+test "if a speaker who declines has no backup, another is moved to fill the talk" {
+  ann = Member { ..member("Ann", topics: ["top"]), declined: ["B"] }
+  members = [ann, member("Bo", topics: ["higgs", "top"]), member("Cy")]
+  expect speaker_names(season_of([invitation("A", "Bo"), invitation("B", "Ann", "top")], members))
+    == ["Cy", "Bo"]
+}
+
+test "the order of the lists changes nothing in mid-season either" (seed: u64) {
+  ordered = mid_season(tied_season(seed, each(6, 25)), seed)
+  var shuffled = copy ordered, rng = random.new(seed)
+  rng.shuffle(edit shuffled.talks)
+  rng.shuffle(edit shuffled.members)
+  rng.shuffle(edit shuffled.institutes)
+
+  before = speaker_names(ordered)
+  for index, name in speaker_names(shuffled) {
+    expect ordered.talks.find(shuffled.talks[index]) is some(original) and before[original] == name
+  }
 }

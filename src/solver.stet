@@ -67,13 +67,43 @@ fn solve_in_order(season: Season) -> Solution {
   }
 
   step = season.policy.institute_step
-  speakers = network.cheapest(
+  var speakers = network.cheapest(
     pairing => -pairing.points,
     seat => divided[seat.institute].cost(seat.nth, step),
   )
 
+  if season.has_invitations() { settle_ties(season, pairings, divided, edit speakers) }
+
   prices = find_prices(season, pairings, divided, speakers)
   Solution { speakers, contested, kept_prices, prices }
+}
+
+// Backups who tie are listed by lot, but the flow may take any of them. So that a declined talk
+// goes to its first backup, a new speaker gives way to a free member who ties and drew an earlier
+// place. The season is in the order that was drawn.
+fn settle_ties(season: Season, pairings: [Pairing], divided: [Share], edit speakers: [Size?]) {
+  homes = season.institute_of_each_member()
+  step = season.policy.institute_step
+  var held = season.talks_of_each_institute(speakers)
+  var speaking = Set.of(speakers.filter_map(speaker => speaker))
+  for rival in pairings {
+    speaker = speakers[rival.talk] else continue
+    talk = season.talks[rival.talk]
+    if talk.invites(season.members[speaker]) { continue }
+    if rival.member > speaker or speaking.has(rival.member) { continue }
+
+    (from, to) = (homes[speaker], homes[rival.member])
+    points = scoring.score(season.members[speaker], talk, season.policy, season.as_of).total()
+    lost = points - divided[from].cost(held[from], step)
+    gained = rival.points - divided[to].cost(if to == from { held[to] } else { held[to] + 1 }, step)
+    if gained != lost { continue }
+
+    speakers[rival.talk] = rival.member
+    held[from] -= 1
+    held[to] += 1
+    _ = speaking.swap_remove(speaker)
+    speaking.add(rival.member)
+  }
 }
 
 // A plan keeps the most invitations exactly if it reaches the ceiling that these prices set: each
