@@ -1,4 +1,5 @@
 // Ranks the members who could step in if a speaker withdraws.
+import ./eligibility { Eligibility }
 import ./fairness
 import ./guarantees { may_give }
 import ./lottery
@@ -69,6 +70,7 @@ pub fn choose(season: Season, speakers: [Size?], shares: [Share]) -> List<List<S
   claim are_allowed(season, speakers, result)
   claim are_best(season, shares, speakers, result)
 
+  eligibility = Eligibility(season)
   homes = season.institute_of_each_member()
   held = season.talks_of_each_institute(speakers)
   by_lot = lottery.draw(season.members.map(member => member.name), season.as_of).items
@@ -80,7 +82,7 @@ pub fn choose(season: Season, speakers: [Size?], shares: [Share]) -> List<List<S
 
     invariant are_best(season, shares, speakers, backups)
 
-    found = candidates(season, speakers, shares, homes, held, free, talk)
+    found = candidates(season, eligibility, speakers, shares, homes, held, free, talk)
     spec eligible = found
     best = best_few(found, season.policy.backups)
     listed = best.map(candidate => candidate.member)
@@ -113,6 +115,7 @@ type Candidate { member: Size, worth: Int } where worth > Int.min_value()  // It
 // Those of the `free` members who can give the talk, in the same order.
 fn candidates(
   season: Season,
+  eligibility: Eligibility,
   speakers: [Size?],
   shares: [Share],
   homes: [Size],
@@ -124,6 +127,7 @@ fn candidates(
     shares.size == season.institutes.size,
     talk < season.talks.size
   proved require every institute, count in held { count == season.talks_held(speakers, institute) }
+  proved require eligibility.is_of(season)
   proved require free.all_distinct(member => member)
 
   claim result.all_distinct(candidate => candidate.member)
@@ -148,7 +152,7 @@ fn candidates(
       any done in 0..at { free[done] == candidate.member }
     }
 
-    if not season.members[member].can_give(season.talks[talk]) { continue }
+    if not eligibility.allows(season, member, talk) { continue }
     home = homes[member]
     nth = if vacated == home { held[home] } else { held[home] + 1 }
     points =

@@ -4,6 +4,7 @@
 // The evidence is a price for each talk, member and institute. No pairing may score more than its
 // three prices, which puts a ceiling on every plan's total. A plan that reaches it is the best.
 // Invitations are counted in the same way, with prices of their own.
+import ./eligibility { Eligibility }
 import ./guarantees { filled_count, is_allowed, may_give }
 import ./invitations { is_kept, keeps_the_most, kept_count }
 import ./scoring
@@ -102,9 +103,10 @@ pub fn passes_kept_check(season: Season, speakers: [Size?], evidence: Prices?) -
 // A pairing counts 1 if it keeps an invitation. None counts more than the prices of its talk and
 // member, and each one that's chosen counts just that.
 fn check_invitations(season: Season, speakers: [Size?], prices: Prices) -> Bool {
+  eligibility = Eligibility(season)
   for talk_index, talk in season.talks {
     for member_index, member in season.members {
-      if not member.can_give(talk) { continue }
+      if not eligibility.allows(season, member_index, talk_index) { continue }
       kept = Int(talk.invites(member))
       price = prices.talks[talk_index] + prices.members[member_index]
       if kept > price or (speakers[talk_index] == member_index and kept < price) { return false }
@@ -151,9 +153,10 @@ fn check_pairings(season: Season, homes: [Size], speakers: [Size?], prices: Pric
     pairings_are_priced(season, homes, speakers, prices, season.talks.size)
   }
 
+  eligibility = Eligibility(season)
   for talk_index, talk in season.talks {
     for member_index, member in season.members {
-      if not member.can_give(talk) { continue }
+      if not eligibility.allows(season, member_index, talk_index) { continue }
       points = scoring.score(member, talk, season.policy, season.as_of).total()
         + if talk.invites(member) { prices.invitation } else { 0 }
       price = prices.talks[talk_index]

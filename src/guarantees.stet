@@ -3,12 +3,19 @@
 //
 // `speakers` has an item for each of the season's talks: the position of its speaker among the
 // season's members, or none if the talk is empty.
+import ./eligibility { Eligibility }
 import ./season { Season, is_eligible }
 
+// A talk that has been given is only its invited member's, and they may give no other.
 pub spec fn may_give(season: Season, member: Int, talk: Int) -> Bool {
   0 <= member < season.members.size
     and 0 <= talk < season.talks.size
     and is_eligible(season.members[member], season.talks[talk])
+    and if season.is_given(season.talks[talk]) {
+      season.talks[talk].invited == season.members[member].name
+    } else {
+      not season.has_spoken(season.members[member])
+    }
 }
 
 // Each talk has one eligible speaker or none, and nobody speaks twice.
@@ -55,6 +62,7 @@ pub fn passes_check(season: Season, speakers: [Size?], contested: [Bool]) -> Boo
 
   if speakers.size != season.talks.size or contested.size != speakers.size { return false }
 
+  eligibility = Eligibility(season)
   var talk_of = Map<Int, Size>()
   for talk, speaker in speakers {
     invariant every member, given in talk_of {
@@ -70,7 +78,7 @@ pub fn passes_check(season: Season, speakers: [Size?], contested: [Bool]) -> Boo
 
     if speaker is some(member) {
       if member >= season.members.size or talk_of.has(member) { return false }
-      if not season.members[member].can_give(season.talks[talk]) { return false }
+      if not eligibility.allows(season, member, talk) { return false }
       talk_of[member] = talk
     } else if not contested[talk] {
       return false
@@ -90,7 +98,7 @@ pub fn passes_check(season: Season, speakers: [Size?], contested: [Bool]) -> Boo
     for talk in 0..contested.size {
       invariant every done in 0..talk { not (contested[done] and may_give(season, member, done)) }
 
-      if contested[talk] and season.members[member].can_give(season.talks[talk]) { return false }
+      if contested[talk] and eligibility.allows(season, member, talk) { return false }
     }
   }
 

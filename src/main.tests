@@ -185,6 +185,16 @@ test "an invitation to a stranger is refused, and so is a member's second" with 
   })
 }
 
+fn as_of(date: Str) -> (Text, Text) { ("\"as_of\": \"2027-01-07\"", "\"as_of\": \"{date}\"") }
+
+test "a talk that has started with nobody invited is refused" with scenarios {
+  late = [as_of("2027-03-22"), invite("Moriond Higgs", "Emi Sato"), invite("EPS Higgs", "Chen Wei")]
+  with_tool(() => {
+    expect run_example(late)
+      == refusal(`"Moriond top" has started, but has no invited member who could give it`)
+  })
+}
+
 test "null invites nobody" with scenarios {
   with_tool(() => {
     expect run_example([field("EPS Higgs", "invited", "null")])

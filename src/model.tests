@@ -9,6 +9,19 @@ fn is_eligible(season: Season, who: Int, what: Int) -> Bool {
   season.members[who].topics.has(season.talks[what].topic)
     and is_available(season, who, what)
     and not season.members[who].declined.has(season.talks[what].name)
+    and fits_the_given_talks(season, who, what)
+}
+
+// Each talk that has been given is the only one for its invited member, and isn't for anyone else.
+fn fits_the_given_talks(season: Season, who: Int, what: Int) -> Bool {
+  for at, talk in season.talks {
+    is_theirs = talk.invited == season.members[who].name
+    if talk.dates.from < season.as_of and is_theirs != (at == what) {
+      return season.talks.all(other => other.invited is none)
+    }
+  }
+
+  true
 }
 
 fn is_available(season: Season, who: Int, what: Int) -> Bool {
@@ -236,8 +249,10 @@ test "the search for an improvement finds one in just the plans that aren't best
 }
 
 test "the backups are the free members who would make the best replacements, in order" {
+  is_mid_season = each(false, true)
   for seed in 0..200 {
     var small = random_season(u64(seed), 5, seed % 25)
+    if is_mid_season { small = mid_season(small, u64(seed)) }
     small.policy.backups = u16(seed % 4)
     plan = planner.assign(small)
     for talk, backups in plan.backups {
@@ -277,7 +292,7 @@ fn unusable_nominations(season: Season) -> List<(Text, Text, Text)> {
 
 test "the report lists just the nominations that can't be used" (seed: u64) {
   var drawn = random_season(seed, each(2, 12), 30)
-  if each(false, true) { add_declines(edit drawn, seed) }
+  if each(false, true) { drawn = mid_season(drawn, seed) }
   for edit member in drawn.members {
     member.nominated_for = member.nominated_for.reversed() + member.nominated_for
   }

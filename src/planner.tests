@@ -3,7 +3,7 @@ import ./flows
 import ./samples {
   count_the_rest, day, days, invitation, member, mid_season, odd_season, season_of, talk,
 }
-import ./season { Institute, Member, Months, Name, Policy }
+import ./season { Institute, Member, Months, Name, Policy, Talk }
 
 fn speaker_names(season: Season) -> List<Text> {
   assign(season).speakers.map(speaker => {
@@ -299,4 +299,16 @@ test "the order of the lists changes nothing in mid-season either" (seed: u64) {
   for index, name in speaker_names(shuffled) {
     expect ordered.talks.find(shuffled.talks[index]) is some(original) and before[original] == name
   }
+}
+
+test "a speaker may be moved on the talk's first day, but not once it has been given" {
+  ann = member("Ann", topics: ["higgs", "top"])
+  later = Talk { ..talk("B", "top"), dates: days(50, 52) }
+  var season = season_of([invitation("A", "Ann"), later], [ann, member("Bo"), member("Cy")])
+  season.as_of = day(10)
+  expect speaker_names(season)[1] == "Ann"
+
+  season.as_of = day(11)
+  plan = assign(season)
+  expect plan.speakers == [0, none] and plan.backups == [[], []]
 }

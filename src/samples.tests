@@ -104,10 +104,19 @@ pub fn add_invitations(edit season: Season, seed: u64) {
   }
 }
 
-// A season with declines and invitations.
+// A season with declines and invitations, in which some talks may have been given.
 pub fn mid_season(take season: Season, seed: u64) -> Season {
   add_declines(edit season, seed)
   add_invitations(edit season, seed)
+
+  // A talk can't have been given without a standing invitation.
+  var today = day(Int(seed % 8))
+  for each_talk in season.talks {
+    stands = season.members.any(who => each_talk.invites(who) and who.can_give(each_talk))
+    if not stands and each_talk.dates.from < today { today = each_talk.dates.from }
+  }
+
+  season.as_of = today
   season
 }
 

@@ -81,6 +81,29 @@ pub fn Talk.invites(self, member: Member) -> Bool { @invited == member.name }
 
 pub fn Season.has_invitations(self) -> Bool { @talks.any(talk => talk.invited is not none) }
 
+// In a season with any invitation, a talk whose first day is before `as_of` has been given.
+pub spec fn Season.is_given(self, talk: Talk) -> Bool {
+  talk.dates.from.day_number() < @as_of.day_number()
+    and any other in @talks { other.invited is not none }
+}
+
+pub spec fn Season.has_spoken(self, member: Member) -> Bool {
+  any talk in @talks { @is_given(talk) and talk.invited == member.name }
+}
+
+// Returns whether each talk has been given.
+internal fn Season.given_talks(self) -> List<Bool> {
+  claim result.size == @talks.size
+  claim every at, talk in @talks { result[at] == @is_given(talk) }
+
+  has_invitations = @has_invitations()
+  @talks.map(talk => has_invitations and talk.dates.from.day_number() < @as_of.day_number())
+}
+
+pub spec fn Season.invitation_stands(self, talk: Talk) -> Bool {
+  any member in @members { talk.invited == member.name and is_eligible(member, talk) }
+}
+
 internal fn Season.listed_members(self, institute: Institute) -> Int {
   @members.count(member => member.institute == institute.name)
 }

@@ -5,6 +5,7 @@
 // Invitations outrank any number of points, which one flow with costs of 32 bits can't express. So
 // a first flow keeps as many as it can, and its prices limit the second to the plans that do as
 // well.
+import ./eligibility { Eligibility }
 import ./fairness { Prices }
 import ./flows { Limits, Network, Pairing, Seat }
 import ./lottery { Draw }
@@ -227,9 +228,10 @@ fn lowest_distances(node_count: Size, changes: [Change]) -> List<Int> {
 
 fn eligible_pairings(season: Season) -> List<Pairing> {
   var pairings = List<Pairing>()
+  eligibility = Eligibility(season)
   for talk_index, talk in season.talks {
     for member_index, member in season.members {
-      if not member.can_give(talk) { continue }
+      if not eligibility.allows(season, member_index, talk_index) { continue }
       points = scoring.score(member, talk, season.policy, season.as_of).total()
       is_invited = talk.invites(member)
       pairings.push(Pairing { talk: talk_index, member: member_index, points, is_invited })

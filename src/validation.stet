@@ -10,6 +10,7 @@ pub type Mistake =
   | membership_too_small(institute: Text, listed: Int)
   | membership_missing(institute: Text, given_by: Text)
   | invited_twice(member: Text, first: Text, second: Text)
+  | started_without_speaker(talk: Text)
 
 pub Mistake is Shown {
   fn text(self) -> Text {
@@ -23,12 +24,14 @@ pub Mistake is Shown {
           + "give it for every institute or for none"
       :invited_twice(member, first, second) =>
         "\"{member}\" is invited to both \"{first}\" and \"{second}\""
+      :started_without_speaker(talk) =>
+        "\"{talk}\" has started, but has no invited member who could give it"
     }
   }
 }
 
 // Nothing is listed twice, all that's mentioned is declared, no head count is too small or missing,
-// and nobody has two invitations.
+// nobody has two invitations, and each talk that has been given has one that stands.
 pub spec fn is_valid(season: Season) -> Bool {
   names.are_distinct(season.topics)
     and names.are_distinct(season.institutes.map(institute => institute.name))
@@ -39,6 +42,7 @@ pub spec fn is_valid(season: Season) -> Bool {
     and (every institute in season.institutes { counts_its_members(season, institute) })
     and counts_all_or_none(season.institutes)
     and invites_nobody_twice(season.talks)
+    and given_talks_have_speakers(season)
 }
 
 spec fn mentions_declared_names(season: Season, talk: Talk) -> Bool {
@@ -67,6 +71,12 @@ pub spec fn invites_nobody_twice(talks: [Talk]) -> Bool {
     every earlier in 0..at {
       talk.invited is none or talks[earlier].invited != talk.invited
     }
+  }
+}
+
+spec fn given_talks_have_speakers(season: Season) -> Bool {
+  every talk in season.talks {
+    if season.is_given(talk) { season.invitation_stands(talk) }
   }
 }
 
@@ -116,6 +126,7 @@ pub fn validate(season: Season) {
   }
 
   check_invited_once(season.talks)
+  check_given_talks(season)
 
   // This comes last, so that any other mistake is named first.
   check_head_counts(season.institutes)
@@ -128,6 +139,18 @@ fn check_invited_once(talks: [Talk]) {
     name = talk.invited else continue
     if talks[..at].first_where(earlier => earlier.invited == name) is some(first) {
       fail Mistake.invited_twice(name, first.name, talk.name)
+    }
+  }
+}
+
+fn check_given_talks(season: Season) {
+  claim succeeds == given_talks_have_speakers(season)
+
+  is_given = season.given_talks()
+  for at, talk in season.talks {
+    if is_given[at]
+        and not season.members.any(member => talk.invites(member) and member.can_give(talk)) {
+      fail Mistake.started_without_speaker(talk.name)
     }
   }
 }

@@ -1,4 +1,4 @@
-import ./samples { invitation, member, season_of, talk }
+import ./samples { day, days, invitation, member, season_of, talk }
 
 fn sound_season() -> Season {
   season_of([talk("A")], [member("Zoë"), season.Member { ..member("Bo"), nominated_for: ["A"] }])
@@ -64,6 +64,27 @@ test "a member with several invitations is refused by the first two, even if the
   expect validate(season_of(talks[..] + more, members)) fails :invited_twice("Cy", "C", "B")
 }
 
+test "the first talk that has started with no standing invitation is refused" {
+  lapsed = each(
+    Member { ..member("Cy"), declined: ["C"] },
+    Member { ..member("Cy"), available: [days(0, 11)] },
+    member("Cy", topics: []),
+  )
+
+  talks: List<Talk> = [invitation("A", "Bo"), invitation("C", "Cy"), talk("B")]
+  var late = season_of(talks, [member("Bo"), lapsed])
+  late.as_of = day(10)
+  validate(late)
+  late.as_of = day(each(11, 2_000_000))
+  expect validate(late) fails :started_without_speaker("C")
+  late.members[1] = member("Cy")
+  expect validate(late) fails :started_without_speaker("B")
+}
+
+test "no talk has been given in a season with no invitations" {
+  validate(Season { ..sound_season(), as_of: day(100) })
+}
+
 test "a head count includes the members who are listed" {
   var counted = sound_season()
   counted.institutes[0].membership = 2
@@ -98,5 +119,7 @@ test "any other mistake is named ahead of a missing head count" {
   expect validate(Season { ..mixed, talks: [talk("B")] }) fails :unknown(:talk, "A", "Bo")
   twice = Season { ..mixed, talks: [invitation("A", "Bo"), invitation("B", "Bo")] }
   expect validate(twice) fails :invited_twice("Bo", "A", "B")
+  late = Season { ..mixed, as_of: day(11), talks: [invitation("A", "Bo"), talk("B")] }
+  expect validate(late) fails :started_without_speaker("B")
   expect validate(with_head_counts([none, 1, 0, 9])) fails :membership_too_small("CERN", 2)
 }

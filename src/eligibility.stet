@@ -1,0 +1,39 @@
+// Says who may give which talk, once the talks that have been given are taken into account.
+import ./guarantees { may_give }
+import ./season { Name, Season }
+
+// This is worked out once, since every pairing is asked about.
+pub type Eligibility {
+  is_given: List<Bool>,    // For each talk.
+  has_spoken: List<Bool>,  // For each member.
+}
+
+pub spec fn Eligibility.is_of(self, season: Season) -> Bool {
+  @is_given.size == season.talks.size
+    and @has_spoken.size == season.members.size
+    and (every at, talk in season.talks { @is_given[at] == season.is_given(talk) })
+    and every at, member in season.members { @has_spoken[at] == season.has_spoken(member) }
+}
+
+pub fn Eligibility.new(season: Season) -> Eligibility {
+  claim result.is_of(season)
+
+  is_given = season.given_talks()
+  var speakers = Set<Name>()
+  for at, talk in season.talks {
+    if is_given[at] and talk.invited is some(name) { speakers.add(name) }
+  }
+
+  Eligibility { is_given, has_spoken: season.members.map(member => speakers.has(member.name)) }
+}
+
+pub fn Eligibility.allows(self, season: Season, member: Size, talk: Size) -> Bool {
+  claim if @is_of(season) { result == may_give(season, member, talk) }
+
+  season.members[member].can_give(season.talks[talk])
+    and if @is_given[talk] {
+      season.talks[talk].invites(season.members[member])
+    } else {
+      not @has_spoken[member]
+    }
+}
