@@ -1,6 +1,7 @@
 // The library's interface: all that another project can use. The work is done in src/.
 pub module
 
+import ./src/changes
 import ./src/dates
 import ./src/flows
 import ./src/nominations
@@ -32,6 +33,8 @@ pub type Slot = report.Slot
 pub type Choice = report.Choice
 pub type Score = scoring.Score
 pub type Comparison = report.Comparison
+pub type Change = changes.Change
+pub type Why = changes.Why
 pub type UnusableNomination = nominations.Unusable
 pub type Reason = nominations.Reason
 
@@ -51,8 +54,8 @@ pub fn assign(season: Season) -> Plan fails Mistake | TooLarge {
   planner.assign(season)
 }
 
-// Adds names, scores, each institute's comparison and the nominations that can't be used to the
-// plan that `assign` gave for the season.
+// Adds names, scores, each institute's comparison, the changed talks and the nominations that can't
+// be used to the plan that `assign` gave for the season.
 pub fn describe(season: Season, plan: Plan) -> Report {
   claim result == report.describe(season, plan)
 

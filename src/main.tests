@@ -233,6 +233,7 @@ fn eps_json(backups: Str, membership: Int, unusable: Str) -> Text {
       "institutes": [{
         "institute": "CERN", "membership": COUNT, "fair_share": 1.00, "talks": 1, "difference": 0.00
       }],
+      "changes": [],
       "unusable_nominations": [UNUSABLE]
     }
     `
@@ -305,5 +306,78 @@ test "the tables end with the nominations that can't be used" with scenarios {
 
   with_tool(() => {
     expect run_command("", input: input) == CommandResult { stdout }
+  })
+}
+
+// Only Ada can give the new tracker talk, and Dana would score far more than Chen, who's invited.
+const three_eps_talks = `
+  {
+    "as_of": "2027-04-01", "topics": ["higgs", "top", "tracker"],
+    "institutes": [{"name": "CERN"}, {"name": "DESY"}],
+    "talks": [
+      {"name": "EPS Higgs", "topic": "higgs", EPS_DATES, "invited": "Ada Okafor"},
+      {"name": "EPS top", "topic": "top", EPS_DATES, "invited": "Chen Wei"},
+      {"name": "EPS tracker", "topic": "tracker", EPS_DATES}
+    ],
+    "members": [
+      {"name": "Ada Okafor", "institute": "CERN", "stage": "postdoc", ALL_YEAR,
+        "topics": ["higgs", "tracker"]},
+      {"name": "Bruno Keller", "institute": "CERN", "stage": "senior", ALL_YEAR,
+        "topics": ["higgs"]},
+      {"name": "Chen Wei", "institute": "DESY", "stage": "student", ALL_YEAR,
+        "topics": ["higgs", "top"]},
+      {"name": "Dana Roth", "institute": "DESY", "stage": "postdoc", ALL_YEAR,
+        "topics": ["top"], "service_months": 24, "job_hunting": true},
+      {"name": "Emi Sato", "institute": "DESY", "stage": "student", ALL_YEAR,
+        "topics": ["top"], "nominated_for": ["EPS tracker"], "declined": ["EPS tracker"]}
+    ]
+  }
+  `
+
+fn with_dates(shape: Str) -> Text {
+  shape
+    .replace("EPS_DATES", `"dates": {"from": "2027-07-12", "to": "2027-07-16"}`)
+    .replace("ALL_YEAR", `"available": [{"from": "2027-01-01", "to": "2027-12-31"}]`)
+}
+
+const three_eps_talks_plan = `
+  {
+    "talks": [{
+      "talk": "EPS Higgs", EPS_DATES,
+      "speaker": {"name": "Bruno Keller", "institute": "CERN", "points": 0, "score":
+        {"service": 0, "stage": 0, "job_hunting": 0, "nomination": 0, "past_talks": 0}},
+      "backups": []
+    }, {
+      "talk": "EPS top", EPS_DATES,
+      "speaker": {"name": "Chen Wei", "institute": "DESY", "points": 150, "score":
+        {"service": 0, "stage": 150, "job_hunting": 0, "nomination": 0, "past_talks": 0}},
+      "backups": [
+        {"name": "Dana Roth", "institute": "DESY", "points": 980, "score":
+          {"service": 480, "stage": 200, "job_hunting": 300, "nomination": 0, "past_talks": 0}},
+        {"name": "Emi Sato", "institute": "DESY", "points": 150, "score":
+          {"service": 0, "stage": 150, "job_hunting": 0, "nomination": 0, "past_talks": 0}}
+      ]
+    }, {
+      "talk": "EPS tracker", EPS_DATES,
+      "speaker": {"name": "Ada Okafor", "institute": "CERN", "points": 200, "score":
+        {"service": 0, "stage": 200, "job_hunting": 0, "nomination": 0, "past_talks": 0}},
+      "backups": []
+    }],
+    "institutes": [
+      {"institute": "CERN", "membership": 2, "fair_share": 1.20, "talks": 2, "difference": 0.80},
+      {"institute": "DESY", "membership": 3, "fair_share": 1.80, "talks": 1, "difference": -0.80}
+    ],
+    "changes": [
+      {"talk": "EPS Higgs", "was": "Ada Okafor", "now": "Bruno Keller", "why": "moved"},
+      {"talk": "EPS tracker", "was": null, "now": "Ada Okafor", "why": "new"}
+    ],
+    "unusable_nominations": [{"member": "Emi Sato", "talk": "EPS tracker", "reason": "declined"}]
+  }
+  `
+
+test "the JSON lists the changed talks before the nominations" with scenarios {
+  stdout = json.pretty(with_dates(three_eps_talks_plan)) + "\n"
+  with_tool(() => {
+    expect run_command("--json", input: with_dates(three_eps_talks)) == CommandResult { stdout }
   })
 }

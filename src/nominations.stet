@@ -23,7 +23,7 @@ pub Reason is Shown {
 
 // A decline replaces any other reason. Otherwise the reason names all that rules the member out,
 // and nothing else.
-spec fn Reason.is_true_of(self, member: Member, talk: Talk) -> Bool {
+pub spec fn Reason.is_true_of(self, member: Member, talk: Talk) -> Bool {
   if member.declined.has(talk.name) { return self is :declined }
   is_available = every day in talk.dates.from.day_number()..=talk.dates.to.day_number() {
     dates.is_in_any(member.available, day)
@@ -34,7 +34,7 @@ spec fn Reason.is_true_of(self, member: Member, talk: Talk) -> Bool {
     and (self is :topic) == is_available
 }
 
-fn reason_against(member: Member, talk: Talk) -> Reason? {
+pub fn reason_against(member: Member, talk: Talk) -> Reason? {
   claim (result is none) == is_eligible(member, talk)
   claim if result is some(reason) { reason.is_true_of(member, talk) }
 

@@ -1,6 +1,7 @@
 // A plan as the committee reads it: by name, with each score, and each institute beside its share.
 import json { Json }
 import unicode
+import ./changes { Change }
 import ./dates { Period }
 import ./names
 import ./nominations { Unusable }
@@ -13,6 +14,7 @@ import ./validation
 pub data Report is Json {
   talks: List<Slot>,
   institutes: List<Comparison>,
+  changes: List<Change>,
   unusable_nominations: List<Unusable>,
 }
 
@@ -85,6 +87,7 @@ pub fn describe(season: Season, plan: Plan) -> Report {
     result.counts_its_speakers()
   }
 
+  claim changes.are_listed(season, plan.speakers, result.changes)
   claim nominations.are_listed(season, result.unusable_nominations)
   claim if season.has_distinct_talks_and_members() {
     nominations.are_in_order(season, result.unusable_nominations)
@@ -106,7 +109,12 @@ pub fn describe(season: Season, plan: Plan) -> Report {
     }
   })
 
-  Report { talks, institutes, unusable_nominations: nominations.unusable(season) }
+  Report {
+    talks,
+    institutes,
+    changes: changes.list(season, plan.speakers),
+    unusable_nominations: nominations.unusable(season),
+  }
 }
 
 fn slot_of(season: Season, talk: Talk, speaker: Size?, backups: [Size]) -> Slot {
