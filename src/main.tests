@@ -381,3 +381,164 @@ test "the JSON lists the changed talks before the nominations" with scenarios {
     expect run_command("--json", input: with_dates(three_eps_talks)) == CommandResult { stdout }
   })
 }
+
+test "a declined talk goes to its first backup, and the report says so" with scenarios {
+  news = [
+    invite("Moriond Higgs", "Emi Sato"),
+    invite("Moriond top", "Ada Okafor"),
+    invite("EPS Higgs", "Chen Wei"),
+    field("Chen Wei", "declined", `["EPS Higgs"]`),
+  ]
+
+  stdout = """
+    Filled 3 of 4 talks. Kept 2 of 3 invitations.
+
+    Talk            Starts      Speaker     Institute  Points  Backups
+    Moriond Higgs   2027-03-14  Emi Sato    KEK           230  Chen Wei; Bruno Keller
+    Moriond top     2027-03-21  Ada Okafor  CERN          680  -
+    EPS Higgs       2027-07-12  Dana Roth   DESY          290  Bruno Keller
+    Vertex upgrade  2027-09-06  (empty)
+
+    Institute  Members  Fair share  Talks  Difference
+    CERN            20        1.50      1       -0.50
+    DESY            12        0.90      1       +0.10
+    KEK              8        0.60      1       +0.40
+
+    Changed talk  Was       Now        Why
+    EPS Higgs     Chen Wei  Dana Roth  declined
+
+    Unusable nomination  Talk       Ruled out by
+    Chen Wei             EPS Higgs  declined
+
+    """
+
+  with_tool(() => { expect run_example(news) == CommandResult { stdout } })
+}
+
+test "a speaker who won't move declines the other talk" with scenarios {
+  news = [
+    invite("Moriond Higgs", "Ada Okafor"),
+    invite("EPS Higgs", "Bruno Keller"),
+    field("Vertex upgrade", "invited", "null"),
+    field("Ada Okafor", "declined", `["Moriond top"]`),
+    field("Dana Roth", "declined", `["EPS Higgs", "EPS Higgs"]`),
+  ]
+
+  stdout = """
+    Filled 2 of 4 talks. Kept 2 of 2 invitations.
+
+    Talk            Starts      Speaker       Institute  Points  Backups
+    Moriond Higgs   2027-03-14  Ada Okafor    CERN          930  Chen Wei; Emi Sato
+    Moriond top     2027-03-21  (empty)
+    EPS Higgs       2027-07-12  Bruno Keller  CERN         -188  Chen Wei
+    Vertex upgrade  2027-09-06  (empty)
+
+    Institute  Members  Fair share  Talks  Difference
+    CERN            20        1.00      2       +1.00
+    DESY            12        0.60      0       -0.60
+    KEK              8        0.40      0       -0.40
+
+    """
+
+  with_tool(() => { expect run_example(news) == CommandResult { stdout } })
+}
+
+test "the tables list moved speakers, new ones and lapsed invitations" with scenarios {
+  news = [
+    as_of("2027-03-14"),
+    invite("Moriond Higgs", "Ada Okafor"),
+    invite("EPS Higgs", "Chen Wei"),
+    invite("Vertex upgrade", "Dana Roth"),
+  ]
+
+  stdout = """
+    Filled 3 of 4 talks. Kept 1 of 3 invitations.
+
+    Talk            Starts      Speaker     Institute  Points  Backups
+    Moriond Higgs   2027-03-14  Emi Sato    KEK           230  Bruno Keller
+    Moriond top     2027-03-21  Ada Okafor  CERN          680  -
+    EPS Higgs       2027-07-12  Chen Wei    DESY          530  Dana Roth; Bruno Keller
+    Vertex upgrade  2027-09-06  (empty)
+
+    Institute  Members  Fair share  Talks  Difference
+    CERN            20        1.50      1       -0.50
+    DESY            12        0.90      1       +0.10
+    KEK              8        0.60      1       +0.40
+
+    Changed talk    Was         Now         Why
+    Moriond Higgs   Ada Okafor  Emi Sato    moved
+    Moriond top     -           Ada Okafor  new
+    Vertex upgrade  Dana Roth   -           dates
+
+    """
+
+  with_tool(() => { expect run_example(news) == CommandResult { stdout } })
+}
+
+test "a talk that has been given stays, and makes no nomination unusable" with scenarios {
+  news = [
+    as_of("2027-03-15"),
+    invite("Moriond Higgs", "Ada Okafor"),
+    invite("EPS Higgs", "Chen Wei"),
+    (`["Moriond Higgs"]`, `["Moriond Higgs", "Moriond top"]`),
+    field("Emi Sato", "nominated_for", `["Moriond Higgs"]`),
+  ]
+
+  stdout = """
+    Filled 2 of 4 talks. Kept 2 of 2 invitations.
+
+    Talk            Starts      Speaker     Institute  Points  Backups
+    Moriond Higgs   2027-03-14  Ada Okafor  CERN          930  -
+    Moriond top     2027-03-21  (empty)
+    EPS Higgs       2027-07-12  Chen Wei    DESY          530  Dana Roth; Bruno Keller
+    Vertex upgrade  2027-09-06  (empty)
+
+    Institute  Members  Fair share  Talks  Difference
+    CERN            20        1.00      1        0.00
+    DESY            12        0.60      1       +0.40
+    KEK              8        0.40      0       -0.40
+
+    """
+
+  with_tool(() => { expect run_example(news) == CommandResult { stdout } })
+}
+
+test "of two backups who tie, the one who drew the earlier lot steps in" with scenarios {
+  season = `
+    {
+      "as_of": "2027-01-07", "topics": ["higgs", "top"], "institutes": [{"name": "CERN"}],
+      "talks": [
+        {"name": "EPS Higgs", "topic": "higgs", EPS_DATES, "invited": "Ada Okafor"},
+        {"name": "EPS top", "topic": "top", EPS_DATES, "invited": "Dana Roth"}
+      ],
+      "members": [
+        {"name": "Ada Okafor", "institute": "CERN", "stage": "postdoc", ALL_YEAR,
+          "topics": ["higgs"], "declined": ["EPS Higgs"]},
+        {"name": "Chen Wei", "institute": "CERN", "stage": "student", ALL_YEAR,
+          "topics": ["higgs"]},
+        {"name": "Bruno Keller", "institute": "CERN", "stage": "student", ALL_YEAR,
+          "topics": ["higgs"]},
+        {"name": "Dana Roth", "institute": "CERN", "stage": "senior", ALL_YEAR, "topics": ["top"]}
+      ]
+    }
+    `
+
+  stdout = """
+    Filled 2 of 2 talks. Kept 1 of 2 invitations.
+
+    Talk       Starts      Speaker       Institute  Points  Backups
+    EPS Higgs  2027-07-12  Bruno Keller  CERN          150  Chen Wei
+    EPS top    2027-07-12  Dana Roth     CERN            0  -
+
+    Institute  Members  Fair share  Talks  Difference
+    CERN             4        2.00      2        0.00
+
+    Changed talk  Was         Now           Why
+    EPS Higgs     Ada Okafor  Bruno Keller  declined
+
+    """
+
+  with_tool(() => {
+    expect run_command("", input: with_dates(season)) == CommandResult { stdout }
+  })
+}

@@ -11,12 +11,15 @@ import ./season { Season, Talk, is_eligible }
 import ./shares { Talks }
 import ./validation
 
-pub data Report is Json {
+pub data Report {
   talks: List<Slot>,
   institutes: List<Comparison>,
   changes: List<Change>,
   unusable_nominations: List<Unusable>,
+  invitations: Int = 0,  // How many talks have one, whether it stands or has lapsed.
 }
+
+pub Report is Json { skip invitations }
 
 pub data Slot { talk: Text, dates: Period, speaker: Choice?, backups: List<Choice> }
 pub data Choice { name: Text, institute: Text, points: Int, score: Score }
@@ -87,6 +90,7 @@ pub fn describe(season: Season, plan: Plan) -> Report {
     result.counts_its_speakers()
   }
 
+  claim result.invitations == season.talks.count(talk => talk.invited is not none)
   claim changes.are_listed(season, plan.speakers, result.changes)
   claim nominations.are_listed(season, result.unusable_nominations)
   claim if season.has_distinct_talks_and_members() {
@@ -114,6 +118,7 @@ pub fn describe(season: Season, plan: Plan) -> Report {
     institutes,
     changes: changes.list(season, plan.speakers),
     unusable_nominations: nominations.unusable(season),
+    invitations: season.talks.count(talk => talk.invited is not none),
   }
 }
 
@@ -210,11 +215,21 @@ spec fn Slot.names(self, member: Str) -> Bool {
 }
 
 pub fn Report.tables(self) -> Text {
-  filled = @talks.count(slot => slot.speaker is not none)
-  summary = "Filled {filled} of {@talks.size.with_noun("talk", "talks")}.\n"
-  var parts: List<Text> = [summary, talk_table(@talks), institute_table(@institutes)]
+  var parts: List<Text> = [@summary(), talk_table(@talks), institute_table(@institutes)]
+  if not @changes.is_empty() { parts.push(change_table(@changes)) }
   if not @unusable_nominations.is_empty() { parts.push(nomination_table(@unusable_nominations)) }
   parts.join("\n")
+}
+
+fn Report.summary(self) -> Text {
+  filled = @talks.count(slot => slot.speaker is not none)
+  var line = "Filled {filled} of {@talks.size.with_noun("talk", "talks")}."
+  if @invitations > 0 {
+    kept = @invitations - @changes.count(change => change.was is not none)
+    line.add(" Kept {kept} of {@invitations.with_noun("invitation", "invitations")}.")
+  }
+
+  line + "\n"
 }
 
 fn talk_table(slots: [Slot]) -> Text {
@@ -253,6 +268,15 @@ fn institute_table(comparisons: [Comparison]) -> Text {
   }
 
   unicode.format_table(rows, [:left, :right, :right, :right, :right])
+}
+
+fn change_table(changed: [Change]) -> Text {
+  var rows: List<List<Text>> = [["Changed talk", "Was", "Now", "Why"]]
+  for row in changed {
+    rows.push([row.talk, row.was else "-", row.now else "-", "{row.why}"])
+  }
+
+  unicode.format_table(rows, [:left, :left, :left, :left])
 }
 
 fn nomination_table(unusable: [Unusable]) -> Text {

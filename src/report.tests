@@ -1,5 +1,5 @@
 import ./planner
-import ./samples { member, random_season, season_of, talk }
+import ./samples { invitation, member, random_season, season_of, talk }
 import ./season { Member }
 
 fn report_on(season: Season) -> Report { describe(season, planner.assign(season)) }
@@ -31,6 +31,19 @@ test "nor can the name of a nominee who's ruled out" {
   nominee = Member { ..member("Ann\nBo  A  dates", topics: []), nominated_for: ["A"] }
   tables = report_on(season_of([talk("A")], [nominee])).tables()
   expect tables.ends_with("topic\n") and not tables.contains("\nBo")
+}
+
+test "nor can the name of a member whose invitation lapsed" {
+  name = "Ann\nB  Bo  -  dates"
+  tables = report_on(season_of([invitation("A", name)], [member(name, topics: [])])).tables()
+  expect tables.ends_with("topic\n") and not tables.contains("\nB")
+}
+
+test "one invitation is counted in the singular, whether it's kept or not" {
+  for (topic, counts) in [("higgs", "1 of 1 talk. Kept 1"), ("top", "0 of 1 talk. Kept 0")] {
+    tables = report_on(season_of([invitation("A", "Ann", topic)], [member("Ann")])).tables()
+    expect tables.lines()[0] == "Filled {counts} of 1 invitation."
+  }
 }
 
 test "the report names the plan's members, and its comparison adds up" (seed: u64) {
