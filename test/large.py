@@ -1,6 +1,7 @@
 #!/usr/bin/env python3
-# Plans a season of real size and one ten times larger with the built program, and checks the
-# spec's rules on what it prints. To time another size, pass the numbers of talks and members.
+# Plans a season of real size and one ten times larger with the built program, plans each again
+# in mid-season, and checks the rules on what it prints. To time another size, pass the numbers of
+# talks and members.
 import collections
 import datetime
 import json
@@ -57,6 +58,34 @@ def days_of(dates):
     return set(range(first, last + 1))
 
 
+def add_news(season, plan):
+    """Invites the plan's speakers, and moves on ten days, in which some decline and talks are added."""
+    rng = random.Random(1)
+    season["as_of"] = date(10)
+    members = {member["name"]: member for member in season["members"]}
+    talks = []
+    for talk, slot in zip(season["talks"], plan["talks"]):
+        has_started = talk["dates"]["from"] < season["as_of"]
+        if slot["speaker"]:
+            talk["invited"] = slot["speaker"]["name"]
+            if not has_started and rng.random() < 0.2:
+                members[talk["invited"]]["declined"] = [talk["name"]]
+        elif has_started:
+            talk["dates"] = period(20, 4)
+        talks.append(talk)
+        if rng.random() < 0.2:
+            talks.append({"name": f"another {talk['name']}", "topic": talk["topic"], "dates": period(rng.randrange(10, 180), 4)})
+    season["talks"] = talks
+
+
+def reason_against(member, talk):
+    if talk["name"] in member.get("declined", []):
+        return "declined"
+    free = set().union(*map(days_of, member["available"]))
+    lacks = {"topic": talk["topic"] not in member["topics"], "dates": not days_of(talk["dates"]) <= free}
+    return " and ".join(word for word in lacks if lacks[word])
+
+
 def check(season, plan):
     members = [
         (member["name"], member["topics"], set().union(*map(days_of, member["available"])))
@@ -66,6 +95,14 @@ def check(season, plan):
     for talk in season["talks"]:
         needed = days_of(talk["dates"])
         eligible.append({name for name, topics, free in members if talk["topic"] in topics and needed <= free})
+
+    position = {talk["name"]: index for index, talk in enumerate(season["talks"])}
+    for member in season["members"]:
+        for name in member.get("declined", []):
+            eligible[position[name]].discard(member["name"])
+    given = {talk["name"]: talk["invited"] for talk in season["talks"] if talk["dates"]["from"] < season["as_of"]}
+    have_spoken = set(given.values())
+    eligible = [{given[name]} if name in given else eligible[at] - have_spoken for name, at in position.items()]
 
     slots = plan["talks"]
     assert [slot["talk"] for slot in slots] == [talk["name"] for talk in season["talks"]]
@@ -98,28 +135,47 @@ def check_nominations(season, plan):
     talks = {talk["name"]: (at, talk) for at, talk in enumerate(season["talks"])}
     found = {}
     for who, member in enumerate(season["members"]):
-        free = set().union(*map(days_of, member["available"]))
         for name in member["nominated_for"]:
             at, talk = talks[name]
-            lacks = {"topic": talk["topic"] not in member["topics"], "dates": not days_of(talk["dates"]) <= free}
-            if reason := " and ".join(word for word in lacks if lacks[word]):
+            if reason := reason_against(member, talk):
                 found[at, who] = {"member": member["name"], "talk": name, "reason": reason}
 
     assert plan["unusable_nominations"] == [found[key] for key in sorted(found)]
 
 
+def check_changes(season, plan):
+    """Returns how many invitations were kept, and how many there are."""
+    members = {member["name"]: member for member in season["members"]}
+    speakers = [slot["speaker"] and slot["speaker"]["name"] for slot in plan["talks"]]
+    changes, kept, invitations = [], 0, 0
+    for talk, now in zip(season["talks"], speakers):
+        was = talk.get("invited")
+        why = (reason_against(members[was], talk) or "moved") if was else "new"
+        assert why != "moved" or was in speakers, "a standing invitation left its member with no talk"
+        if was != now:
+            changes.append({"talk": talk["name"], "was": was, "now": now, "why": why})
+        invitations += bool(was)
+        kept += bool(was) and was == now
+
+    assert plan["changes"] == (changes if invitations else [])
+    return kept, invitations
+
+
 # The tables that the committee reads have to say what the JSON does, cell for cell.
-def check_tables(plan, printed):
-    summary, talks, institutes, nominations = (
+def check_tables(plan, kept, invitations, printed):
+    summary, talks, institutes, *changes, nominations = (
         [re.split(" {2,}", line) for line in part.splitlines()] for part in printed.split("\n\n")
     )
     slots = plan["talks"]
-    assert summary == [[f"Filled {sum(1 for slot in slots if slot['speaker'])} of {len(slots)} talks."]]
+    filled = f"Filled {sum(1 for slot in slots if slot['speaker'])} of {len(slots):,} talks."
+    assert summary == [[f"{filled} Kept {kept} of {invitations:,} invitations." if invitations else filled]]
     assert talks[1:] == [[slot["talk"], slot["dates"]["from"], *speaker_cells(slot)] for slot in slots]
     assert [[name, *map(float, numbers)] for name, *numbers in institutes[1:]] == [
         [row[field] for field in ("institute", "membership", "fair_share", "talks", "difference")]
         for row in plan["institutes"]
     ]
+    changed = [[row["talk"], row["was"] or "-", row["now"] or "-", row["why"]] for row in plan["changes"]]
+    assert [table[1:] for table in changes] == ([changed] if changed else [])
     assert nominations[1:] == [[row["member"], row["talk"], row["reason"]] for row in plan["unusable_nominations"]]
 
 
@@ -131,14 +187,25 @@ def speaker_cells(slot):
     return [speaker["name"], speaker["institute"], str(speaker["points"]), backups or "-"]
 
 
-sizes = [tuple(map(int, sys.argv[1:]))] if sys.argv[1:] else [(40, 400), (400, 4000)]
-for talk_count, member_count in sizes:
-    season = make_season(talk_count, member_count)
+def plan_and_check(season):
     text = json.dumps(season).encode()
     start = time.monotonic()
     output = subprocess.check_output([os.environ["PROGRAM"], "--json"], input=text)
     seconds = time.monotonic() - start
-    filled = check(season, json.loads(output))
-    check_nominations(season, json.loads(output))
-    check_tables(json.loads(output), subprocess.check_output([os.environ["PROGRAM"]], input=text).decode())
-    print(f"filled {filled} of {talk_count} talks from {member_count} members in {seconds:.2f} s")
+    plan = json.loads(output)
+    filled = check(season, plan)
+    check_nominations(season, plan)
+    kept, invitations = check_changes(season, plan)
+    check_tables(plan, kept, invitations, subprocess.check_output([os.environ["PROGRAM"]], input=text).decode())
+    print(
+        f"filled {filled} of {len(season['talks'])} talks from {len(season['members'])} members, "
+        f"and kept {kept} of {invitations} invitations, in {seconds:.2f} s"
+    )
+    return plan
+
+
+sizes = [tuple(map(int, sys.argv[1:]))] if sys.argv[1:] else [(40, 400), (400, 4000)]
+for talk_count, member_count in sizes:
+    season = make_season(talk_count, member_count)
+    add_news(season, plan_and_check(season))
+    plan_and_check(season)

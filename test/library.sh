@@ -38,6 +38,10 @@ fn main() {
   kek = Institute { name: "KEK", membership: 8 }
   print_refusal(Season { ..season, institutes: season.institutes + [kek] })
   print_unusable(Season { ..season, members: [Member { ..ann, topics: [], nominated_for: ["EPS"] }] })
+  eps = Talk { ..season.talks[0], invited: "Ann" }
+  print_change(Season { ..season, talks: [eps], members: [season.members[0], Member { ..ann, declined: ["EPS"] }] })
+  print_refusal(Season { ..season, talks: [eps, Talk { ..eps, name: "ICHEP" }] })
+  print_refusal(Season { ..season, as_of: dates.to, talks: [eps, Talk { ..eps, name: "ICHEP", invited: none }] })
   season.members[0].past_talks = List.filled(70_000, dates.from)
   print_refusal(season)
 }
@@ -63,6 +67,13 @@ fn print_unusable(season: Season) {
   Console.print("unusable: {row.member} {row.talk} {reason}")
 }
 
+fn print_change(season: Season) {
+  report = lib.describe(season, lib.assign(season))
+  row: lib.Change = report.changes[0]
+  why: lib.Why = row.why
+  Console.print("change: {row.talk} {row.was else "-"} {row.now else "-"} {why} of {report.invitations}")
+}
+
 fn print_refusal(season: Season) {
   _ = lib.assign(season) catch e {
     match e {
@@ -70,6 +81,10 @@ fn print_refusal(season: Season) {
         Console.print("duplicate: {name}")
       } else if mistake is :membership_missing(institute, given_by) {
         Console.print("missing: {institute} {given_by}")
+      } else if mistake is :invited_twice(member, first, second) {
+        Console.print("twice: {member} {first} {second}")
+      } else if mistake is :started_without_speaker(talk) {
+        Console.print("started: {talk}")
       }
       lib.TooLarge(_) => Console.print("too large")
     }
@@ -85,5 +100,8 @@ Filled 1 of 1 talk.
 duplicate: Ann
 missing: CERN KEK
 unusable: Ann EPS topic
+change: EPS Ann Bo declined of 1
+twice: Ann EPS ICHEP
+started: ICHEP
 too large
 END
