@@ -21,6 +21,14 @@ pub fn Eligibility.new(season: Season) -> Eligibility {
   is_given = season.given_talks()
   var speakers = Set<Name>()
   for at, talk in season.talks {
+    invariant every done in 0..at {
+      if is_given[done] and season.talks[done].invited is some(name) { speakers.has(name) }
+    }
+
+    invariant every name in speakers {
+      any done in 0..at { is_given[done] and season.talks[done].invited == name }
+    }
+
     if is_given[at] and talk.invited is some(name) { speakers.add(name) }
   }
 

@@ -94,15 +94,32 @@ pub fn passes_kept_check(season: Season, speakers: [Size?], evidence: Prices?) -
   claim if result and is_allowed(season, speakers) { keeps_the_most(season, speakers) }
 
   prices = evidence else return not season.has_invitations()
-  prices.members.size == season.members.size
+  passes = prices.members.size == season.members.size
     and check_talks(speakers, prices)
     and check_members(speakers, prices)
     and check_invitations(season, speakers, prices)
+
+  prove every other: List<Size?> {
+    if passes
+        and is_allowed(season, speakers)
+        and is_allowed(season, other)
+        and filled_count(other) == filled_count(speakers) {
+      kept_count(season, other) <= kept_count(season, speakers)
+    }
+  } by {
+    prices_limit_kept(season, speakers, prices, other)
+  }
+
+  passes
 }
 
 // A pairing counts 1 if it keeps an invitation. None counts more than the prices of its talk and
 // member, and each one that's chosen counts just that.
 fn check_invitations(season: Season, speakers: [Size?], prices: Prices) -> Bool {
+  claim if result {
+    invitations_are_priced(season, speakers, prices, season.talks.size)
+  }
+
   eligibility = Eligibility(season)
   for talk_index, talk in season.talks {
     for member_index, member in season.members {
@@ -231,6 +248,7 @@ pub proof fn a_stronger_colleague_is_not_passed_over(
     season.talks_held(swapped, institute) == season.talks_held(speakers, institute)
   }
 
+  invitations.replacement_is_counted(season, speakers, talk, me)
   prove all_costs(season, shares, swapped) == all_costs(season, shares, speakers)
   sum_differs_at(
     range_list(0, speakers.size),

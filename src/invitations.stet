@@ -22,3 +22,19 @@ pub spec fn keeps_the_most(season: Season, speakers: [Size?]) -> Bool {
     }
   }
 }
+
+pub proof fn replacement_is_counted(season: Season, speakers: [Size?], talk: Size, member: Size) {
+  require talk < speakers.size
+
+  spec replaced = speakers.with_item_at(talk, member)
+
+  claim kept_count(season, replaced) - kept_count(season, speakers)
+    == Int(is_kept(season, member, talk)) - Int(is_kept(season, speakers[talk], talk))
+
+  sum_differs_at(
+    range_list(0, speakers.size),
+    talk,
+    at => Int(is_kept(season, replaced[at], at)),
+    at => Int(is_kept(season, speakers[at], at)),
+  )
+}

@@ -69,11 +69,28 @@ spec fn pairing_is_priced(
   talk: Int,
 ) -> Bool {
   if may_give(season, member, talk) {
-    points_of(season, member, talk) <= price_of(homes, prices, member, talk)
+    worth_of(season, prices, member, talk) <= price_of(homes, prices, member, talk)
       and if 0 <= talk < speakers.size and speakers[talk] == member {
-        points_of(season, member, talk) == price_of(homes, prices, member, talk)
+        worth_of(season, prices, member, talk) == price_of(homes, prices, member, talk)
       }
   }
+}
+
+// Plans that keep as many invitations gain the same from them, whatever their price.
+spec fn worth_of(season: Season, prices: Prices, speaker: Size?, talk: Int) -> Int {
+  points_of(season, speaker, talk)
+    + if is_kept(season, speaker, talk) { prices.invitation } else { 0 }
+}
+
+spec fn all_worth(season: Season, prices: Prices, plan: [Size?]) -> Int {
+  range_list(0, plan.size).sum(talk => worth_of(season, prices, plan[talk], talk))
+}
+
+proof fn split_worth(season: Season, prices: Prices, plan: [Size?]) {
+  claim all_worth(season, prices, plan)
+    == all_points(season, plan) + kept_count(season, plan) * prices.invitation
+
+  if plan.size > 0 { split_worth(season, prices, plan[..plan.size - 1]) }
 }
 
 // The most that a talk can score with this speaker, or with none.
@@ -125,11 +142,15 @@ proof fn prices_limit_all(
   claim is_best(season, shares, speakers)
 
   prove every other: List<Size?> {
-    if is_allowed(season, other) and filled_count(other) == filled_count(speakers) {
+    if is_allowed(season, other)
+        and filled_count(other) == filled_count(speakers)
+        and kept_count(season, other) == kept_count(season, speakers) {
       total(season, shares, other) <= total(season, shares, speakers)
     }
   } by {
     points_are_limited(season, homes, speakers, prices, other)
+    split_worth(season, prices, speakers)
+    split_worth(season, prices, other)
     add_up_prices(season, homes, prices, speakers)
     add_up_prices(season, homes, prices, other)
     members_are_limited(season, speakers, prices, other)
@@ -164,11 +185,11 @@ proof fn points_are_limited(
   require talks_are_priced(speakers, prices)
   require pairings_are_priced(season, homes, speakers, prices, season.talks.size)
 
-  claim all_points(season, speakers) == all_prices(homes, prices, speakers)
-  claim all_points(season, other) <= all_prices(homes, prices, other)
+  claim all_worth(season, prices, speakers) == all_prices(homes, prices, speakers)
+  claim all_worth(season, prices, other) <= all_prices(homes, prices, other)
 
   prove every talk in 0..speakers.size {
-    points_of(season, speakers[talk], talk) == price_of(homes, prices, speakers[talk], talk)
+    worth_of(season, prices, speakers[talk], talk) == price_of(homes, prices, speakers[talk], talk)
   }
 }
 
@@ -275,4 +296,68 @@ proof fn no_other_count_gains(season: Season, share: Share, held: Int, price: In
 
   if count > held { no_other_count_gains(season, share, held, price, count - 1) }
   if count < held { no_other_count_gains(season, share, held, price, count + 1) }
+}
+
+// The same argument for invitations, in which institutes play no part.
+spec fn invitations_are_priced(
+  season: Season,
+  speakers: [Size?],
+  prices: Prices,
+  talk_count: Int,
+) -> Bool {
+  every talk in 0..talk_count {
+    every member in 0..season.members.size {
+      invitation_is_priced(season, speakers, prices, member, talk)
+    }
+  }
+}
+
+spec fn invitation_is_priced(
+  season: Season,
+  speakers: [Size?],
+  prices: Prices,
+  member: Size,
+  talk: Int,
+) -> Bool {
+  if may_give(season, member, talk) {
+    Int(is_kept(season, member, talk)) <= price_of([], prices, member, talk)
+      and if 0 <= talk < speakers.size and speakers[talk] == member {
+        Int(is_kept(season, member, talk)) == price_of([], prices, member, talk)
+      }
+  }
+}
+
+proof fn prices_limit_kept(season: Season, speakers: [Size?], prices: Prices, other: [Size?]) {
+  require is_allowed(season, speakers), is_allowed(season, other)
+  require filled_count(other) == filled_count(speakers)
+  require talks_are_priced(speakers, prices), members_are_priced(speakers, prices)
+  require invitations_are_priced(season, speakers, prices, season.talks.size)
+
+  claim kept_count(season, other) <= kept_count(season, speakers)
+
+  prove every talk in 0..speakers.size {
+    Int(is_kept(season, speakers[talk], talk)) == price_of([], prices, speakers[talk], talk)
+  }
+
+  prove kept_count(season, speakers) == all_prices([], prices, speakers)
+  prove every talk in 0..other.size {
+    Int(is_kept(season, other[talk], talk)) <= price_of([], prices, other[talk], talk)
+  }
+
+  prove kept_count(season, other) <= all_prices([], prices, other)
+
+  add_up_prices_without_institutes(prices, speakers)
+  add_up_prices_without_institutes(prices, other)
+  members_are_limited(season, speakers, prices, other)
+}
+
+proof fn add_up_prices_without_institutes(prices: Prices, plan: [Size?]) {
+  claim all_prices([], prices, plan)
+    == range_list(0, plan.size).sum(talk => price_at(prices.talks, talk))
+      + member_prices(prices, plan)
+      - (plan.size - filled_count(plan)) * prices.empty_talk
+
+  split_prices([], prices, plan)
+  sum_by_key(plan, speaker => position(speaker), prices.members)
+  prove plan.sum(speaker => price_at(prices.institutes, home_of([], speaker))) == 0
 }
