@@ -1,6 +1,7 @@
-// What it means to keep an invitation.
-import ./guarantees { filled_count, is_allowed }
-import ./season { Season }
+// What it means to keep an invitation, and why nobody whose invitation stands is left out.
+import ./guarantees { filled_count, is_allowed, may_give }
+import ./season { Season, is_eligible }
+import ./validation
 
 // The speaker is the member who was invited to the talk.
 pub spec fn is_kept(season: Season, speaker: Size?, talk: Int) -> Bool {
@@ -37,4 +38,32 @@ pub proof fn replacement_is_counted(season: Season, speakers: [Size?], talk: Siz
     at => Int(is_kept(season, replaced[at], at)),
     at => Int(is_kept(season, speakers[at], at)),
   )
+}
+
+// If I had no talk, giving me mine would fill one more, or else keep one more invitation.
+pub proof fn the_invited_member_speaks(
+  season: Season,
+  speakers: List<Size?>,
+  talk: Size,
+  me: Size,
+) {
+  require validation.is_valid(season), is_allowed(season, speakers)
+  require every other: List<Size?> {
+    if is_allowed(season, other) { filled_count(other) <= filled_count(speakers) }
+  }
+
+  require keeps_the_most(season, speakers)
+  require is_kept(season, me, talk), is_eligible(season.members[me], season.talks[talk])
+
+  claim speakers.has(me)
+
+  validation.names_differ(season)
+  prove may_give(season, me, talk)
+  replacement_is_counted(season, speakers, talk, me)
+  restored = speakers.with_item_at(talk, me)
+  if not speakers.has(me) {
+    prove is_allowed(season, restored)
+    prove not is_kept(season, speakers[talk], talk)
+    prove filled_count(restored) == filled_count(speakers)
+  }
 }

@@ -4,7 +4,7 @@ import ./fairness
 import ./guarantees { filled_count, is_allowed }
 import ./invitations
 import ./names
-import ./season { Season }
+import ./season { Season, is_eligible }
 import ./shares { Share }
 import ./solver
 import ./validation
@@ -97,5 +97,54 @@ pub proof fn no_reshuffle_fills_an_empty_talk(season: Season, reshuffle: List<Si
         if speaker is none { reshuffle[talk] is none }
       }
     }
+  }
+}
+
+// If my invitation stands, I still have a talk.
+pub proof fn a_standing_invitation_gets_me_a_talk(season: Season, talk: Size, me: Size) {
+  require talk < season.talks.size, me < season.members.size
+  require season.talks[talk].invited == season.members[me].name
+  require is_eligible(season.members[me], season.talks[talk])
+
+  claim if assign(season) returns plan { plan.speakers.has(me) }
+
+  if assign(season) returns plan {
+    invitations.the_invited_member_speaks(season, plan.speakers, talk, me)
+  }
+}
+
+pub proof fn i_am_not_asked_for_a_talk_that_i_declined(season: Season, talk: Size, me: Size) {
+  require talk < season.talks.size, me < season.members.size
+  require season.members[me].declined.has(season.talks[talk].name)
+
+  claim if assign(season) returns plan {
+    plan.speakers[talk] != me and not plan.backups[talk].has(me)
+  }
+}
+
+// A talk that I was invited to, and that began before `as_of`, stays mine, and has no backups.
+pub proof fn a_given_talk_never_changes_hands(season: Season, talk: Size, me: Size) {
+  require talk < season.talks.size, me < season.members.size
+  require season.talks[talk].invited == season.members[me].name
+  require season.talks[talk].dates.from.day_number() < season.as_of.day_number()
+
+  claim if assign(season) returns plan {
+    plan.speakers[talk] == me and plan.backups[talk].size == 0
+  }
+
+  if assign(season) returns plan {
+    validation.names_differ(season)
+    prove season.is_given(season.talks[talk])
+    prove is_eligible(season.members[me], season.talks[talk])
+    a_standing_invitation_gets_me_a_talk(season, talk, me)
+    prove every other in 0..season.talks.size {
+      if guarantees.may_give(season, me, other) { other == talk }
+    }
+
+    prove every other in 0..season.members.size {
+      if guarantees.may_give(season, other, talk) { other == me }
+    }
+
+    prove if plan.backups[talk].size > 0 { plan.backups[talk][0] == me }
   }
 }
