@@ -58,12 +58,5 @@ pub proof fn the_invited_member_speaks(
   claim speakers.has(me)
 
   validation.names_differ(season)
-  prove may_give(season, me, talk)
   replacement_is_counted(season, speakers, talk, me)
-  restored = speakers.with_item_at(talk, me)
-  if not speakers.has(me) {
-    prove is_allowed(season, restored)
-    prove not is_kept(season, speakers[talk], talk)
-    prove filled_count(restored) == filled_count(speakers)
-  }
 }

@@ -112,7 +112,6 @@ pub fn unusable(season: Season) -> List<Unusable> {
         every other in season.members { is_covered(listed, other, season.talks[done]) }
       }
 
-      invariant every done in 0..who { is_covered(listed, season.members[done], talk) }
       invariant if season.has_distinct_talks_and_members() {
         are_in_order(season, listed) and every row in listed { row.is_before(season, what, who) }
       }

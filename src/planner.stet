@@ -134,8 +134,6 @@ pub proof fn a_given_talk_never_changes_hands(season: Season, talk: Size, me: Si
 
   if assign(season) returns plan {
     validation.names_differ(season)
-    prove season.is_given(season.talks[talk])
-    prove is_eligible(season.members[me], season.talks[talk])
     a_standing_invitation_gets_me_a_talk(season, talk, me)
     prove every other in 0..season.talks.size {
       if guarantees.may_give(season, me, other) { other == talk }

@@ -344,8 +344,6 @@ proof fn prices_limit_kept(season: Season, speakers: [Size?], prices: Prices, ot
     Int(is_kept(season, other[talk], talk)) <= price_of([], prices, other[talk], talk)
   }
 
-  prove kept_count(season, other) <= all_prices([], prices, other)
-
   add_up_prices_without_institutes(prices, speakers)
   add_up_prices_without_institutes(prices, other)
   members_are_limited(season, speakers, prices, other)
