@@ -25,7 +25,7 @@ None.
 - Head counts are given for every institute or for none, even for an institute with no listed members. A count of 0 is given, and `null` isn't. With none, the listed members are counted.
 - A season with only some head counts is refused, by naming the first institute without one and the first with one. Any other mistake is named ahead of that. Being too large isn't such a mistake, since it's only found by planning.
 - A nomination adds points, and isn't required.
-- A nomination can't be used if the member lacks the talk's topic, isn't available on all of its days, or has declined it. `declined` replaces any other reason. That doesn't refuse the season or change its plan. The report lists it, even if the member has another talk or the talk is empty, in the season's order of talks and then of members. A nominee who could give the talk and wasn't chosen isn't listed, and nor is one who's only kept from it by a talk that has been given.
+- A nomination can't be used if the member lacks the talk's topic, isn't available on all of its days, or has declined it. `declined` replaces any other reason. Such a nomination doesn't refuse the season or change its plan. The report lists it, even if the member has another talk or the talk is empty, in the season's order of talks and then of members. A nominee who could give the talk and wasn't chosen isn't listed, and nor is one who's only kept from it by a talk that has been given.
 - A decline is for that talk alone, whether or not the member was invited to it. Listing it twice changes nothing.
 - An invitation stands if its member has the topic and dates, and hasn't declined. Otherwise it lapses, and both talk and member are free. It's kept only if that member gives that talk, so a speaker who's moved doesn't count as kept.
 - A lapsed invitation still counts as one: in the report's first line, in making a season one with invitations, and toward a member's two.
