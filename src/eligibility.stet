@@ -1,4 +1,4 @@
-// Says who may give which talk, once the talks that have been given are taken into account.
+// Says who may give which talk, once notice and the given talks are taken into account.
 import ./guarantees { may_give }
 import ./season { Name, Season }
 
@@ -39,6 +39,7 @@ pub fn Eligibility.allows(self, season: Season, member: Size, talk: Size) -> Boo
   claim if @is_of(season) { result == may_give(season, member, talk) }
 
   season.members[member].can_give(season.talks[talk])
+    and not season.members[member].needs_more_notice(season.talks[talk], season.as_of)
     and if @is_given[talk] {
       season.talks[talk].invites(season.members[member])
     } else {

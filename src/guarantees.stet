@@ -4,13 +4,13 @@
 // `speakers` has an item for each of the season's talks: the position of its speaker among the
 // season's members, or none if the talk is empty.
 import ./eligibility { Eligibility }
-import ./season { Season, is_eligible }
+import ./season { Season, may_be_asked }
 
 // A talk that has been given is only its invited member's, and they may give no other.
 pub spec fn may_give(season: Season, member: Int, talk: Int) -> Bool {
   0 <= member < season.members.size
     and 0 <= talk < season.talks.size
-    and is_eligible(season.members[member], season.talks[talk])
+    and may_be_asked(season.members[member], season.talks[talk], season.as_of)
     and if season.is_given(season.talks[talk]) {
       season.talks[talk].invited == season.members[member].name
     } else {

@@ -542,3 +542,77 @@ test "of two backups who tie, the one who drew the earlier lot steps in" with sc
     expect run_command("", input: with_dates(season)) == CommandResult { stdout }
   })
 }
+
+fn notice(member: Str, days: Int) -> (Text, Text) { field(member, "notice_days", "{days}") }
+
+test "66 days of notice are enough for a talk in 66 days, and 67 aren't" with scenarios {
+  news = [notice("Bruno Keller", 67), notice("Emi Sato", 66)]
+  stdout = """
+    Filled 3 of 4 talks.
+
+    Talk            Starts      Speaker     Institute  Points  Backups
+    Moriond Higgs   2027-03-14  Emi Sato    KEK           230  -
+    Moriond top     2027-03-21  Ada Okafor  CERN          680  -
+    EPS Higgs       2027-07-12  Chen Wei    DESY          530  Dana Roth; Bruno Keller
+    Vertex upgrade  2027-09-06  (empty)
+
+    Institute  Members  Fair share  Talks  Difference
+    CERN            20        1.50      1       -0.50
+    DESY            12        0.90      1       +0.10
+    KEK              8        0.60      1       +0.40
+
+    """
+
+  with_tool(() => { expect run_example(news) == CommandResult { stdout } })
+}
+
+test "a talk that's declined late passes over a backup who needs more notice" with scenarios {
+  news = [
+    as_of("2027-06-14"),
+    invite("Moriond Higgs", "Emi Sato"),
+    invite("Moriond top", "Ada Okafor"),
+    invite("EPS Higgs", "Chen Wei"),
+    field("Chen Wei", "declined", `["EPS Higgs"]`),
+    notice("Bruno Keller", 14),
+    notice("Dana Roth", 42),
+  ]
+
+  stdout = """
+    Filled 3 of 4 talks. Kept 2 of 3 invitations.
+
+    Talk            Starts      Speaker       Institute  Points  Backups
+    Moriond Higgs   2027-03-14  Emi Sato      KEK           230  -
+    Moriond top     2027-03-21  Ada Okafor    CERN          680  -
+    EPS Higgs       2027-07-12  Bruno Keller  CERN          -58  -
+    Vertex upgrade  2027-09-06  (empty)
+
+    Institute  Members  Fair share  Talks  Difference
+    CERN            20        1.50      2       +0.50
+    DESY            12        0.90      0       -0.90
+    KEK              8        0.60      1       +0.40
+
+    Changed talk  Was       Now           Why
+    EPS Higgs     Chen Wei  Bruno Keller  declined
+
+    Unusable nomination  Talk       Ruled out by
+    Chen Wei             EPS Higgs  declined
+
+    """
+
+  with_tool(() => { expect run_example(news) == CommandResult { stdout } })
+}
+
+test "notice has to be a whole number from 0 to 65535" with scenarios {
+  (value, message) = each(
+    ("-1", "must be 0 to 65535"),
+    ("65536", "must be 0 to 65535"),
+    ("1.5", "must be a whole number"),
+    (`"14"`, "must be a whole number"),
+    ("null", "is null"),
+  )
+
+  with_tool(() => {
+    expect run_example([field("Bruno Keller", "notice_days", value)])
+      == refusal("\"members[1].notice_days\": {message}")
+  })
+}

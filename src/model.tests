@@ -2,14 +2,24 @@
 import time
 import ./planner
 import ./report
-import ./samples { add_declines, mid_season, odd_season, random_season }
+import ./samples { add_declines, add_notice, mid_season, odd_season, random_season }
 import ./season { Policy, Season }
 
 fn is_eligible(season: Season, who: Int, what: Int) -> Bool {
   season.members[who].topics.has(season.talks[what].topic)
     and is_available(season, who, what)
     and not season.members[who].declined.has(season.talks[what].name)
+    and is_in_time(season, who, what)
     and fits_the_given_talks(season, who, what)
+}
+
+// A letter that's sent on `as_of` leaves the member enough days, or they already have one.
+fn is_in_time(season: Season, who: Int, what: Int) -> Bool {
+  member = season.members[who]
+  talk = season.talks[what]
+  if member.notice_days == 0 or talk.invited == member.name { return true }
+  ready = season.as_of.plus_days(member.notice_days) else return false
+  ready <= talk.dates.from
 }
 
 // Each talk that has been given is the only one for its invited member, and isn't for anyone else.
@@ -162,6 +172,16 @@ test "in mid-season, a small season gets the best plan under any policy" (
   expect_best(mid_season(odd_season(seed, 4, each(3, 6), policy), seed))
 }
 
+test "a small season with notice gets the best of all possible plans" {
+  is_mid_season = each(false, true)
+  for seed in 0..600 {
+    var small = random_season(u64(seed), seed % 7, seed % 9)
+    if is_mid_season { small = mid_season(small, u64(seed)) }
+    add_notice(edit small, u64(seed))
+    expect_best(small)
+  }
+}
+
 // The planner panics if its answer fails a check, so this is also a test that it finds the
 // evidence.
 test "a larger season gets a plan under any policy" (seed: u64, policy: Policy) {
@@ -236,6 +256,13 @@ test "nor can one in mid-season" {
   expect not can_be_improved(real, planner.assign(real).speakers)
 }
 
+test "nor can one in which members need notice" {
+  seed = u64(each(0..5))
+  var real = mid_season(random_season(seed, 40, each(45, 400)), seed)
+  add_notice(edit real, seed)
+  expect not can_be_improved(real, planner.assign(real).speakers)
+}
+
 test "the search for an improvement finds one in just the plans that aren't best" {
   for seed in 0..30 {
     small = random_season(u64(seed), 3, 6)
@@ -250,9 +277,11 @@ test "the search for an improvement finds one in just the plans that aren't best
 
 test "the backups are the free members who would make the best replacements, in order" {
   is_mid_season = each(false, true)
+  needs_notice = each(false, true)
   for seed in 0..200 {
     var small = random_season(u64(seed), 5, seed % 25)
     if is_mid_season { small = mid_season(small, u64(seed)) }
+    if needs_notice { add_notice(edit small, u64(seed)) }
     small.policy.backups = u16(seed % 4)
     plan = planner.assign(small)
     for talk, backups in plan.backups {

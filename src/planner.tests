@@ -1,7 +1,8 @@
 import random
 import ./flows
 import ./samples {
-  count_the_rest, day, days, invitation, member, mid_season, odd_season, season_of, talk,
+  add_notice, count_the_rest, day, days, invitation, member, mid_season, odd_season, season_of,
+  talk,
 }
 import ./season { Institute, Member, Months, Name, Policy, Talk }
 
@@ -267,6 +268,7 @@ fn with_speakers_invited(take season: Season, plan: Plan) -> Season {
 test "a declined talk goes to its first backup, even in a tie, and nobody else moves" (seed: u64) {
   var before = tied_season(seed, each(8, 25))
   if each(false, true) { before = mid_season(before, seed) }
+  if each(false, true) { add_notice(edit before, seed) }
   plan = assign(before)
   invited = with_speakers_invited(before, plan)
   expect assign(invited) == plan
@@ -311,4 +313,56 @@ test "a speaker may be moved on the talk's first day, but not once it has been g
   season.as_of = day(11)
   plan = assign(season)
   expect plan.speakers == [0, none] and plan.backups == [[], []]
+}
+
+test "exactly enough notice will do, and a day less rules out a speaker or a backup" {
+  var season = season_of([talk("A")], [served("Ann", "CERN", 12), member("Bo")])
+  for (ann, bo, speaker, backups) in [(10, 10, "Ann", 1), (10, 11, "Ann", 0), (11, 10, "Bo", 0)] {
+    season.members[0].notice_days = u16(ann)
+    season.members[1].notice_days = u16(bo)
+    expect speaker_names(season) == [speaker] and assign(season).backups[0].size == backups
+  }
+}
+
+test "a talk stays empty for want of notice, and the member may have a later one" {
+  ann = Member { ..member("Ann"), notice_days: 11, nominated_for: ["A"] }
+  later = Talk { ..talk("B"), dates: days(11, 11) }
+  expect speaker_names(season_of([talk("A")], [ann])) == ["nobody"]
+  expect speaker_names(season_of([talk("A"), later], [ann])) == ["nobody", "Ann"]
+}
+
+test "only a member who needs no notice is asked for a talk that starts by as_of" {
+  members = [Member { ..served("Ann", "CERN", 12), notice_days: 1 }, member("Bo")]
+  plan = assign(Season { ..season_of([talk("A")], members), as_of: day(each(10, 11, 2_000_000)) })
+  expect plan.speakers == [1] and plan.backups == [[]]
+}
+
+test "an invited member keeps their talk as it draws near, and after it has been given" {
+  ann = Member { ..member("Ann"), notice_days: each(10, 65_535) }
+  var season = season_of([invitation("A", "Ann")], [ann, served("Bo", "CERN", 12)])
+  season.as_of = day(each(0, 1, 10, 11, 2_000_000))
+  expect speaker_names(season) == ["Ann"]
+}
+
+test "an invited member needs their full notice to be moved, even to a talk on the same days" {
+  ann = Member { ..member("Ann", topics: ["higgs", "top"]), notice_days: 10 }
+  var season = season_of([invitation("A", "Ann"), talk("B", "top")], [ann, member("Bo")])
+  expect speaker_names(season) == ["Bo", "Ann"]
+  season.as_of = day(1)
+  expect speaker_names(season) == ["Ann", "nobody"]
+}
+
+// The plans are those that the program gave before it knew of notice.
+test "ties fall as they always did if nobody needs notice, or everyone has enough" {
+  notice_days: u16 = each(0, 10)
+  members = List.filled_by(9, index => Member { ..member("{index}", "{index % 3}"), notice_days })
+  var tied = season_of(List.filled_by(4, index => talk("{index}")), members)
+  first = assign(tied)
+  expect first.speakers == [5, 0, 7, 8] and first.backups == [[2, 1], [3, 6], [1, 4], [2, 1]]
+
+  tied.talks[0].invited = "0"
+  tied.talks[1].invited = "1"
+  tied.members[1].declined = ["1"]
+  again = assign(tied)
+  expect again.speakers == [0, 7, 5, 8] and again.backups == [[3, 6], [4, 3], [2, 1], [2, 1]]
 }

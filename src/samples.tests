@@ -120,6 +120,16 @@ pub fn mid_season(take season: Season, seed: u64) -> Season {
   season
 }
 
+// Has about half of the members need notice, often within a day of what some talk gives them.
+pub fn add_notice(edit season: Season, seed: u64) {
+  var rng = random.new(seed +% 3)
+  for edit each_member in season.members {
+    if rng.below(2) == 0 {
+      each_member.notice_days = u16([1, 2, 3, 5, 7, 65_535][rng.below(6)])
+    }
+  }
+}
+
 // A season under any policy, in which many members tie, and many past talks are recent or to come.
 pub fn odd_season(seed: u64, talk_count: Size, member_count: Size, policy: Policy) -> Season {
   var odd = random_season(seed, talk_count, member_count), rng = random.new(~seed)

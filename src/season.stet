@@ -14,7 +14,7 @@ pub type Positive = u16 where it >= 1
 pub type Stage = student | postdoc | senior
 
 pub data Season is Json {
-  as_of: Date,  // Past talks have faded up to this day.
+  as_of: Date,  // Past talks have faded up to this day, and notice is counted from it.
   topics: List<Name>,
   institutes: List<Institute>,
   talks: List<Talk>,
@@ -59,6 +59,7 @@ pub data Member {
   job_hunting: Bool = false,
   past_talks: List<Date> = [],
   declined: List<Name> = [],  // Talks that they won't give, whether or not they were invited.
+  notice_days: u16 = 0,       // The fewest days ahead that they can be asked for a talk.
 }
 
 // The talk is on one of the member's topics, they haven't declined it, and they're available on
@@ -78,6 +79,26 @@ pub fn Member.can_give(self, talk: Talk) -> Bool {
 }
 
 pub fn Talk.invites(self, member: Member) -> Bool { @invited == member.name }
+
+// The talk starts at least as many days after `as_of` as the member needs, if they need any. Its
+// invited member has been asked already, and doesn't lose the talk as it draws near.
+pub spec fn has_notice(member: Member, talk: Talk, as_of: Date) -> Bool {
+  member.notice_days == 0
+    or talk.invited == member.name
+    or talk.dates.from.day_number() >= as_of.day_number() + member.notice_days
+}
+
+pub fn Member.needs_more_notice(self, talk: Talk, as_of: Date) -> Bool {
+  claim result == not has_notice(self, talk, as_of)
+
+  @notice_days > 0
+    and time.days_between(as_of, talk.dates.from) < @notice_days
+    and not talk.invites(self)
+}
+
+pub spec fn may_be_asked(member: Member, talk: Talk, as_of: Date) -> Bool {
+  is_eligible(member, talk) and has_notice(member, talk, as_of)
+}
 
 pub fn Season.has_invitations(self) -> Bool { @talks.any(talk => talk.invited is not none) }
 
