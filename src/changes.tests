@@ -1,4 +1,5 @@
 import ./samples { days, invitation, member, season_of, talk }
+import ./season { Name }
 
 fn lines(season: Season, speakers: [Size?]) -> List<Text> {
   list(season, speakers).map(row => {
@@ -31,4 +32,11 @@ test "a lapsed invitation has the reason that a nomination would" {
   expect lines(season, [none]) == ["A: Ann to nobody, {why}"]
   expect json.encode(list(season, [none]))
     == `[{"talk":"A","was":"Ann","now":null,"why":"` + why + `"}]`
+}
+
+test "notice is never why an invited member lost a talk" {
+  (declined, why): (List<Name>, Str) = each(([], "moved"), (["A"], "declined"))
+  ann = Member { ..member("Ann"), notice_days: 11, declined }
+  season = season_of([invitation("A", "Ann"), Talk { ..talk("B"), dates: days(50, 52) }], [ann])
+  expect lines(season, [none, 0]) == ["A: Ann to nobody, {why}", "B: nobody to Ann, new"]
 }

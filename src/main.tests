@@ -616,3 +616,143 @@ test "notice has to be a whole number from 0 to 65535" with scenarios {
       == refusal("\"members[1].notice_days\": {message}")
   })
 }
+
+test "a nominee who needs more notice is listed, and may have a later talk" with scenarios {
+  news = [notice("Ada Okafor", 73), notice("Emi Sato", 67)]
+  stdout = """
+    Filled 3 of 4 talks.
+
+    Talk            Starts      Speaker     Institute  Points  Backups
+    Moriond Higgs   2027-03-14  Chen Wei    DESY          280  Bruno Keller
+    Moriond top     2027-03-21  Ada Okafor  CERN          680  -
+    EPS Higgs       2027-07-12  Dana Roth   DESY          290  Bruno Keller
+    Vertex upgrade  2027-09-06  (empty)
+
+    Institute  Members  Fair share  Talks  Difference
+    CERN            20        1.50      1       -0.50
+    DESY            12        0.90      2       +1.10
+    KEK              8        0.60      0       -0.60
+
+    Unusable nomination  Talk           Ruled out by
+    Ada Okafor           Moriond Higgs  notice
+
+    """
+
+  with_tool(() => { expect run_example(news) == CommandResult { stdout } })
+}
+
+test "a talk stays empty if its only speaker needs more notice" with scenarios {
+  news = [notice("Ada Okafor", 74)]
+  stdout = """
+    Filled 2 of 4 talks.
+
+    Talk            Starts      Speaker     Institute  Points  Backups
+    Moriond Higgs   2027-03-14  Chen Wei    DESY          280  Emi Sato; Bruno Keller
+    Moriond top     2027-03-21  (empty)
+    EPS Higgs       2027-07-12  Ada Okafor  CERN          680  Dana Roth; Bruno Keller
+    Vertex upgrade  2027-09-06  (empty)
+
+    Institute  Members  Fair share  Talks  Difference
+    CERN            20        1.00      1        0.00
+    DESY            12        0.60      1       +0.40
+    KEK              8        0.40      0       -0.40
+
+    Unusable nomination  Talk           Ruled out by
+    Ada Okafor           Moriond Higgs  notice
+
+    """
+
+  with_tool(() => { expect run_example(news) == CommandResult { stdout } })
+}
+
+test "a nomination that's ruled out by more than notice keeps its reason" with scenarios {
+  news: List<(Text, Text)> = [
+    (`["EPS Higgs"]`, `["EPS Higgs", "Moriond top"]`),
+    field("Chen Wei", "declined", `["EPS Higgs"]`),
+    notice("Chen Wei", 200),
+    field(
+      "Dana Roth",
+      "nominated_for",
+      `["Moriond Higgs", "Moriond top", "EPS Higgs", "Vertex upgrade"]`,
+    ),
+    notice("Dana Roth", 65_535),
+  ]
+
+  stdout = """
+    Filled 3 of 4 talks.
+
+    Talk            Starts      Speaker       Institute  Points  Backups
+    Moriond Higgs   2027-03-14  Emi Sato      KEK           230  -
+    Moriond top     2027-03-21  Ada Okafor    CERN          680  -
+    EPS Higgs       2027-07-12  Bruno Keller  CERN         -188  -
+    Vertex upgrade  2027-09-06  (empty)
+
+    Institute  Members  Fair share  Talks  Difference
+    CERN            20        1.50      2       +0.50
+    DESY            12        0.90      0       -0.90
+    KEK              8        0.60      1       +0.40
+
+    Unusable nomination  Talk            Ruled out by
+    Dana Roth            Moriond Higgs   dates
+    Chen Wei             Moriond top     topic
+    Dana Roth            Moriond top     topic and dates
+    Chen Wei             EPS Higgs       declined
+    Dana Roth            EPS Higgs       notice
+    Dana Roth            Vertex upgrade  dates
+
+    """
+
+  with_tool(() => { expect run_example(news) == CommandResult { stdout } })
+}
+
+const started_talk_plan = `
+  {
+    "talks": [{
+      "talk": "Moriond Higgs", "dates": {"from": "2027-03-14", "to": "2027-03-20"},
+      "speaker": {"name": "Emi Sato", "institute": "KEK", "points": 230, "score":
+        {"service": 80, "stage": 150, "job_hunting": 0, "nomination": 0, "past_talks": 0}},
+      "backups": [
+        {"name": "Bruno Keller", "institute": "CERN", "points": -133, "score":
+          {"service": 280, "stage": 0, "job_hunting": 0, "nomination": 0, "past_talks": -413}}
+      ]
+    }, {
+      "talk": "Moriond top", "dates": {"from": "2027-03-21", "to": "2027-03-27"},
+      "speaker": {"name": "Ada Okafor", "institute": "CERN", "points": 680, "score":
+        {"service": 180, "stage": 200, "job_hunting": 300, "nomination": 0, "past_talks": 0}},
+      "backups": []
+    }, {
+      "talk": "EPS Higgs", "dates": {"from": "2027-07-12", "to": "2027-07-16"},
+      "speaker": {"name": "Chen Wei", "institute": "DESY", "points": 530, "score":
+        {"service": 130, "stage": 150, "job_hunting": 0, "nomination": 250, "past_talks": 0}},
+      "backups": [
+        {"name": "Dana Roth", "institute": "DESY", "points": 303, "score":
+          {"service": 240, "stage": 200, "job_hunting": 0, "nomination": 0, "past_talks": -137}},
+        {"name": "Bruno Keller", "institute": "CERN", "points": -133, "score":
+          {"service": 280, "stage": 0, "job_hunting": 0, "nomination": 0, "past_talks": -413}}
+      ]
+    }, {
+      "talk": "Vertex upgrade", "dates": {"from": "2027-09-06", "to": "2027-09-10"},
+      "speaker": null, "backups": []
+    }],
+    "institutes": [
+      {"institute": "CERN", "membership": 20, "fair_share": 1.50, "talks": 1, "difference": -0.50},
+      {"institute": "DESY", "membership": 12, "fair_share": 0.90, "talks": 1, "difference": 0.10},
+      {"institute": "KEK", "membership": 8, "fair_share": 0.60, "talks": 1, "difference": 0.40}
+    ],
+    "changes": [],
+    "unusable_nominations": [{"member": "Chen Wei", "talk": "Moriond Higgs", "reason": "notice"}]
+  }
+  `
+
+test "the JSON gives notice as a reason, and 0 days allow a talk that has started" with scenarios {
+  input = example_with([
+    ("2027-01-07", "2027-03-15"),
+    (`["EPS Higgs"]`, `["EPS Higgs", "Moriond Higgs"], "notice_days": 1`),
+    (`"service_months": 4`, `"service_months": 4, "notice_days": 0`),
+  ])
+
+  stdout = json.pretty(started_talk_plan) + "\n"
+  with_tool(() => {
+    expect run_command("--json", input: input) == CommandResult { stdout }
+  })
+}

@@ -1,12 +1,13 @@
 // Finds the nominations that can't be used, which may come from a slip in a member's topics or
 // dates.
 import json { Json }
+import time { Date }
 import ./dates
-import ./season { Member, Season, Talk, is_eligible }
+import ./season { Member, Season, Talk, has_notice, is_eligible, may_be_asked }
 
 pub data Unusable { member: Text, talk: Text, reason: Reason }
 
-pub type Reason = topic | dates | topic_and_dates | declined
+pub type Reason = topic | dates | topic_and_dates | declined | notice
 
 pub Reason is Json { topic_and_dates as "topic and dates" }
 
@@ -17,14 +18,19 @@ pub Reason is Shown {
       :dates => "dates"
       :topic_and_dates => "topic and dates"
       :declined => "declined"
+      :notice => "notice"
     }
   }
 }
 
-// A decline replaces any other reason. Otherwise the reason names all that rules the member out,
-// and nothing else.
-pub spec fn Reason.is_true_of(self, member: Member, talk: Talk) -> Bool {
+// A decline replaces any other reason, and notice is the reason only if there's no other. Otherwise
+// the reason names all of topic and dates that rules the member out, and nothing else.
+pub spec fn Reason.is_true_of(self, member: Member, talk: Talk, as_of: Date) -> Bool {
   if member.declined.has(talk.name) { return self is :declined }
+  if self is :notice {
+    return is_eligible(member, talk) and not has_notice(member, talk, as_of)
+  }
+
   is_available = every day in talk.dates.from.day_number()..=talk.dates.to.day_number() {
     dates.is_in_any(member.available, day)
   }
@@ -34,12 +40,13 @@ pub spec fn Reason.is_true_of(self, member: Member, talk: Talk) -> Bool {
     and (self is :topic) == is_available
 }
 
-pub fn reason_against(member: Member, talk: Talk) -> Reason? {
-  claim (result is none) == is_eligible(member, talk)
-  claim if result is some(reason) { reason.is_true_of(member, talk) }
+pub fn reason_against(member: Member, talk: Talk, as_of: Date) -> Reason? {
+  claim (result is none) == may_be_asked(member, talk, as_of)
+  claim if result is some(reason) { reason.is_true_of(member, talk, as_of) }
 
   if member.declined.has(talk.name) { return :declined }
   match (member.topics.has(talk.topic), dates.covers(member.available, talk.dates)) {
+    (true, true) if member.needs_more_notice(talk, as_of) => :notice
     (true, true) => none
     (false, true) => :topic
     (true, false) => :dates
@@ -47,8 +54,8 @@ pub fn reason_against(member: Member, talk: Talk) -> Reason? {
   }
 }
 
-spec fn is_unusable(member: Member, talk: Talk) -> Bool {
-  member.nominated_for.has(talk.name) and not is_eligible(member, talk)
+spec fn is_unusable(member: Member, talk: Talk, as_of: Date) -> Bool {
+  member.nominated_for.has(talk.name) and not may_be_asked(member, talk, as_of)
 }
 
 spec fn Unusable.names(self, member: Member, talk: Talk) -> Bool {
@@ -59,13 +66,15 @@ spec fn Unusable.names(self, member: Member, talk: Talk) -> Bool {
 spec fn Unusable.is_true(self, season: Season) -> Bool {
   any talk in season.talks {
     any member in season.members {
-      @names(member, talk) and is_unusable(member, talk) and @reason.is_true_of(member, talk)
+      @names(member, talk)
+        and is_unusable(member, talk, season.as_of)
+        and @reason.is_true_of(member, talk, season.as_of)
     }
   }
 }
 
-spec fn is_covered(listed: [Unusable], member: Member, talk: Talk) -> Bool {
-  if is_unusable(member, talk) {
+spec fn is_covered(listed: [Unusable], member: Member, talk: Talk, as_of: Date) -> Bool {
+  if is_unusable(member, talk, as_of) {
     any row in listed { row.names(member, talk) }
   }
 }
@@ -73,7 +82,7 @@ spec fn is_covered(listed: [Unusable], member: Member, talk: Talk) -> Bool {
 // Each row is true, and each unusable nomination has one.
 pub spec fn are_listed(season: Season, listed: [Unusable]) -> Bool {
   (every row in listed { row.is_true(season) }) and every talk in season.talks {
-    every member in season.members { is_covered(listed, member, talk) }
+    every member in season.members { is_covered(listed, member, talk, season.as_of) }
   }
 }
 
@@ -109,14 +118,17 @@ pub fn unusable(season: Season) -> List<Unusable> {
     for who, member in season.members {
       invariant every row in listed { row.is_true(season) }
       invariant every done in 0..what {
-        every other in season.members { is_covered(listed, other, season.talks[done]) }
+        every other in season.members {
+          is_covered(listed, other, season.talks[done], season.as_of)
+        }
       }
 
       invariant if season.has_distinct_talks_and_members() {
         are_in_order(season, listed) and every row in listed { row.is_before(season, what, who) }
       }
 
-      if member.nominated_for.has(talk.name) and reason_against(member, talk) is some(reason) {
+      if member.nominated_for.has(talk.name)
+          and reason_against(member, talk, season.as_of) is some(reason) {
         listed.push(Unusable { member: member.name, talk: talk.name, reason })
       }
     }
@@ -129,14 +141,14 @@ pub fn unusable(season: Season) -> List<Unusable> {
 // up. Any other has none.
 pub spec fn are_accounted_for(season: Season, listed: [Unusable]) -> Bool {
   every talk in season.talks {
-    every member in season.members { is_accounted_for(listed, member, talk) }
+    every member in season.members { is_accounted_for(listed, member, talk, season.as_of) }
   }
 }
 
-spec fn is_accounted_for(listed: [Unusable], member: Member, talk: Talk) -> Bool {
-  listed.count(row => row.names(member, talk)) == Int(is_unusable(member, talk))
+spec fn is_accounted_for(listed: [Unusable], member: Member, talk: Talk, as_of: Date) -> Bool {
+  listed.count(row => row.names(member, talk)) == Int(is_unusable(member, talk, as_of))
     and every row in listed {
-      if row.names(member, talk) { row.reason.is_true_of(member, talk) }
+      if row.names(member, talk) { row.reason.is_true_of(member, talk, as_of) }
     }
 }
 
@@ -148,7 +160,7 @@ pub proof fn each_is_listed_once(season: Season, listed: [Unusable]) {
 
   prove every what in 0..season.talks.size {
     every who in 0..season.members.size {
-      is_accounted_for(listed, season.members[who], season.talks[what])
+      is_accounted_for(listed, season.members[who], season.talks[what], season.as_of)
     }
   }
 }

@@ -1,4 +1,4 @@
-import ./samples { days, member, season_of, talk }
+import ./samples { day, days, invitation, member, season_of, talk }
 import ./season { Name }
 
 fn nominee(name: Name, take nominated_for: List<Name>) -> Member {
@@ -40,4 +40,32 @@ test "a decline replaces any other reason, for that talk alone" {
   bo = Member { ..nominee("Bo", ["A", "B"]), topics: [], available: [], declined: ["A", "A"] }
   expect lines(season_of([talk("A"), talk("B")], [ann, bo]))
     == ["Ann, A: declined", "Bo, A: declined", "Bo, B: topic and dates"]
+}
+
+test "notice is the reason only if there's no other" {
+  slow = Member { ..nominee("Ann", ["A"]), notice_days: 11 }
+  members = [
+    slow,
+    Member { ..slow, name: "Bo", notice_days: 10 },
+    Member { ..slow, name: "Cy", topics: [] },
+    Member { ..slow, name: "Di", available: [] },
+    Member { ..slow, name: "Ed", topics: [], available: [] },
+    Member { ..slow, name: "Flo", declined: ["A"] },
+  ]
+
+  expect lines(season_of([talk("A")], members)) == [
+    "Ann, A: notice",
+    "Cy, A: topic",
+    "Di, A: dates",
+    "Ed, A: topic and dates",
+    "Flo, A: declined",
+  ]
+}
+
+test "notice isn't held against a talk's invited member, before or after it has been given" {
+  members = [nominee("Ann", ["A", "B"]), nominee("Bo", ["A", "B"])]
+  var season = season_of([invitation("A", "Ann"), invitation("B", "Bo")], members)
+  season.as_of = day(each(0, 11))
+  season.members[0].notice_days = 11
+  expect lines(season) == ["Ann, B: notice"]
 }

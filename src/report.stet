@@ -7,7 +7,7 @@ import ./names
 import ./nominations { Unusable }
 import ./planner { Plan }
 import ./scoring { Score }
-import ./season { Season, Talk, is_eligible }
+import ./season { Season, Talk, may_be_asked }
 import ./shares { Talks }
 import ./validation
 
@@ -205,7 +205,7 @@ pub proof fn nobody_chosen_is_ruled_out(season: Season) {
 
 spec fn Slot.names_only_the_eligible(self, season: Season, talk: Talk) -> Bool {
   every member in season.members {
-    if @names(member.name) { is_eligible(member, talk) }
+    if @names(member.name) { may_be_asked(member, talk, season.as_of) }
   }
 }
 
