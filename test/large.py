@@ -1,7 +1,7 @@
 #!/usr/bin/env python3
 # Plans a season of real size and one ten times larger with the built program, plans each again
-# in mid-season, and checks the rules on what it prints. To time another size, pass the numbers of
-# talks and members.
+# in mid-season, with and without notice, and checks the rules on what it prints. To time another
+# size, pass the numbers of talks and members.
 import collections
 import datetime
 import json
@@ -78,6 +78,19 @@ def add_news(season, plan):
     season["talks"] = talks
 
 
+def add_notice(season):
+    rng = random.Random(2)
+    for member in season["members"]:
+        member["notice_days"] = rng.choice([0, 0, 14, 42, 90, 65535])
+
+
+def is_too_soon(season, member, talk):
+    needed = member.get("notice_days", 0)
+    if not needed or talk.get("invited") == member["name"]:
+        return False
+    return (datetime.date.fromisoformat(talk["dates"]["from"]) - datetime.date.fromisoformat(season["as_of"])).days < needed
+
+
 def reason_against(member, talk):
     if talk["name"] in member.get("declined", []):
         return "declined"
@@ -100,6 +113,9 @@ def check(season, plan):
     for member in season["members"]:
         for name in member.get("declined", []):
             eligible[position[name]].discard(member["name"])
+    by_name = {member["name"]: member for member in season["members"]}
+    for talk, names in zip(season["talks"], eligible):
+        names -= {name for name in names if is_too_soon(season, by_name[name], talk)}
     given = {talk["name"]: talk["invited"] for talk in season["talks"] if talk["dates"]["from"] < season["as_of"]}
     have_spoken = set(given.values())
     eligible = [{given[name]} if name in given else eligible[at] - have_spoken for name, at in position.items()]
@@ -137,7 +153,7 @@ def check_nominations(season, plan):
     for who, member in enumerate(season["members"]):
         for name in member["nominated_for"]:
             at, talk = talks[name]
-            if reason := reason_against(member, talk):
+            if reason := reason_against(member, talk) or (is_too_soon(season, member, talk) and "notice"):
                 found[at, who] = {"member": member["name"], "talk": name, "reason": reason}
 
     assert plan["unusable_nominations"] == [found[key] for key in sorted(found)]
@@ -208,4 +224,6 @@ sizes = [tuple(map(int, sys.argv[1:]))] if sys.argv[1:] else [(40, 400), (400, 4
 for talk_count, member_count in sizes:
     season = make_season(talk_count, member_count)
     add_news(season, plan_and_check(season))
+    plan_and_check(season)
+    add_notice(season)
     plan_and_check(season)

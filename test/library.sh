@@ -38,6 +38,7 @@ fn main() {
   kek = Institute { name: "KEK", membership: 8 }
   print_refusal(Season { ..season, institutes: season.institutes + [kek] })
   print_unusable(Season { ..season, members: [Member { ..ann, topics: [], nominated_for: ["EPS"] }] })
+  print_unusable(Season { ..season, members: [Member { ..ann, notice_days: 1, nominated_for: ["EPS"] }] })
   eps = Talk { ..season.talks[0], invited: "Ann" }
   print_change(Season { ..season, talks: [eps], members: [season.members[0], Member { ..ann, declined: ["EPS"] }] })
   print_refusal(Season { ..season, talks: [eps, Talk { ..eps, name: "ICHEP" }] })
@@ -100,6 +101,7 @@ Filled 1 of 1 talk.
 duplicate: Ann
 missing: CERN KEK
 unusable: Ann EPS topic
+unusable: Ann EPS notice
 change: EPS Ann Bo declined of 1
 twice: Ann EPS ICHEP
 started: ICHEP
