@@ -122,6 +122,36 @@ pub proof fn i_am_not_asked_for_a_talk_that_i_declined(season: Season, talk: Siz
   }
 }
 
+// Unless I've been invited to it already, I hear of no talk that's too soon for me.
+pub proof fn i_am_not_asked_at_short_notice(season: Season, talk: Size, me: Size) {
+  require talk < season.talks.size, me < season.members.size
+  require season.talks[talk].invited != season.members[me].name
+
+  spec needed = season.members[me].notice_days
+  spec left = season.talks[talk].dates.from.day_number() - season.as_of.day_number()
+
+  claim if assign(season) returns plan {
+    if plan.speakers[talk] == me or plan.backups[talk].has(me) { needed == 0 or left >= needed }
+  }
+}
+
+// Nor am I a backup at short notice for a talk that I was invited to.
+pub proof fn a_backup_has_their_full_notice(season: Season, talk: Size, me: Size) {
+  require talk < season.talks.size, me < season.members.size
+
+  spec needed = season.members[me].notice_days
+  spec left = season.talks[talk].dates.from.day_number() - season.as_of.day_number()
+
+  claim if assign(season) returns plan {
+    if plan.backups[talk].has(me) { needed == 0 or left >= needed }
+  }
+
+  if season.talks[talk].invited == season.members[me].name
+      and is_eligible(season.members[me], season.talks[talk]) {
+    a_standing_invitation_gets_me_a_talk(season, talk, me)
+  }
+}
+
 // A talk that I was invited to, and that began before `as_of`, stays mine, and has no backups.
 pub proof fn a_given_talk_never_changes_hands(season: Season, talk: Size, me: Size) {
   require talk < season.talks.size, me < season.members.size
