@@ -21,3 +21,22 @@ README.md or NOTES.md allows each of these, but each could hurt someone. They al
 4. **One talk that has started can stop the whole plan.** With invitations, set `as_of` to 2027-03-15, the second day of Moriond Higgs, and have Emi decline it. The season is refused, so no backup is offered, though Bruno gets it a day earlier. It's also refused from 2027-09-07, until the empty Vertex upgrade is removed. Notice leaves more talks empty, so this will come up more often.
 5. **`notice` is reported for a talk that's been given.** With invitations, `as_of` 2027-03-15 and 1 day's notice for Ada, her nomination for Moriond Higgs is listed as unusable, though it was sound when Emi was chosen. Such rows build up through the season, and could hide a real slip.
 6. **`describe` trusts an edited plan.** A library caller who sets `plan.speakers[0] = 0` gets a report in which Ada has two talks, with no warning.
+
+## 2027-01-07, a second look
+**No bug found.**
+
+### What I tried
+- 4,000 seasons of 12 to 60 talks and up to 400 members against a separate exact solver, with settings from their least to 65535, head counts up to 2^32 − 1, and invitations that no plan had suggested. About a quarter had to move invited speakers. The talks filled, invitations kept, totals, shares and backups all agreed. Each was then taken through up to five declines in a row, and the first backup, if there was one, always stepped in.
+- 2,000 seasons against two older builds, from before invitations and from before unusable nominations. The answers were the same, ties included, as those tickets ask.
+- Twelve awkward shapes, such as a chain in which every speaker has to move, an institute for each member, 65535 backups and 100 past talks each. At 40 talks and 400 members, none took 0.1 s. At ten times that, the slowest took 8 s, with everyone nominated for everything.
+- The command with links, folders, slow pipes, closed streams, a full disk, a Windows file and its own output as input, and with odd forms of `service_months`, head counts and `invited`. Each gave a plan or the exit code that README.md promises.
+- 10,000 retypings of names in many scripts, mixing up to four kinds of change, which were all refused as duplicates. Particle names such as B⁺ and B⁻, or η and η′, stay apart.
+- The demo, and an outside caller that saves a season and a report as JSON and reads them back.
+
+### For the owner to decide
+These are in addition to the six above, and start from the same example.
+
+7. **A speaker who won't move can end up with no talk.** Invite Ada to Moriond Higgs and Chen to EPS Higgs. The plan moves Ada to Moriond top, and gives Emi her talk. README.md has the committee write to both and update `invited`, and says "Someone who won't move declines the other talk". If Ada declines after that update, Emi keeps Moriond Higgs, Moriond top is empty, and Ada has nothing. If she declines before it, she keeps Moriond Higgs. Should the steps say to get a moved speaker's answer before writing to their replacement?
+8. **A day later, the first backup can be passed over.** Add a copy of Bruno as "Fay Lund". With invitations, Moriond Higgs has the backups "Fay Lund; Bruno Keller". Have Emi decline it and move `as_of` on one day, as step 2 of "Planning again" says to. Bruno gets it, though they still tie, because the lots are drawn again. So the first-backup rule only helps a committee that leaves `as_of` alone, and then notice is counted from a day that has passed. Should one draw last for the whole season?
+9. **A mistyped year changes the plan, with no warning.** Give Chen a past talk on 2030-03-01, meaning 2020. It counts in full, and Dana gets EPS Higgs in Chen's place. Or make Emi available in March 2026, meaning 2027, and she's left out of the report altogether. Should the report list past talks that are after `as_of`, and members who can give no talk?
+10. **Someone who drops out can be asked for another talk on the same days.** With invitations, add a second Higgs talk on the days of EPS Higgs, and have Chen decline EPS Higgs. Chen is asked for the new one. That's right if Chen didn't want that talk, but a wasted letter if Chen can't travel. Should the steps say to correct `available` too in that case?
