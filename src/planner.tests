@@ -366,3 +366,10 @@ test "ties fall as they always did if nobody needs notice, or everyone has enoug
   again = assign(tied)
   expect again.speakers == [0, 7, 5, 8] and again.backups == [[3, 6], [4, 3], [2, 1], [2, 1]]
 }
+
+test "with no invitations, a talk that's over gets nobody, and leaves its members free" {
+  ann = Member { ..served("Ann", "CERN", 12), nominated_for: ["A"] }
+  later = Talk { ..talk("B"), dates: days(50, 52) }
+  plan = assign(Season { ..season_of([talk("A"), later], [ann, member("Bo")]), as_of: day(20) })
+  expect plan.speakers == [none, 0] and plan.backups == [[], [1]]
+}
