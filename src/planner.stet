@@ -152,6 +152,22 @@ pub proof fn a_backup_has_their_full_notice(season: Season, talk: Size, me: Size
   }
 }
 
+// Once a talk has started, I'm its speaker only if I was invited, and I'm never its backup.
+pub proof fn i_am_not_newly_asked_for_a_started_talk(season: Season, talk: Size, me: Size) {
+  require talk < season.talks.size, me < season.members.size
+  require season.talks[talk].dates.from.day_number() < season.as_of.day_number()
+
+  spec is_mine = season.talks[talk].invited == season.members[me].name
+
+  claim if assign(season) returns plan {
+    (is_mine or plan.speakers[talk] != me) and not plan.backups[talk].has(me)
+  }
+
+  if is_mine and is_eligible(season.members[me], season.talks[talk]) {
+    a_standing_invitation_gets_me_a_talk(season, talk, me)
+  }
+}
+
 // A talk that I was invited to, and that began before `as_of`, stays mine, and has no backups.
 pub proof fn a_given_talk_never_changes_hands(season: Season, talk: Size, me: Size) {
   require talk < season.talks.size, me < season.members.size
