@@ -1,38 +1,38 @@
-// Says who may give which talk, once notice and the given talks are taken into account.
+// Says who may give which talk, once notice and the started talks are taken into account.
 import ./guarantees { may_give }
 import ./season { Name, Season }
 
 // This is worked out once, since every pairing is asked about.
 pub type Eligibility {
-  is_given: List<Bool>,    // For each talk.
-  has_spoken: List<Bool>,  // For each member.
+  has_started: List<Bool>,  // For each talk.
+  has_spoken: List<Bool>,   // For each member.
 }
 
 pub spec fn Eligibility.is_of(self, season: Season) -> Bool {
-  @is_given.size == season.talks.size
+  @has_started.size == season.talks.size
     and @has_spoken.size == season.members.size
-    and (every at, talk in season.talks { @is_given[at] == season.is_given(talk) })
+    and (every at, talk in season.talks { @has_started[at] == talk.has_started(season.as_of) })
     and every at, member in season.members { @has_spoken[at] == season.has_spoken(member) }
 }
 
 pub fn Eligibility.new(season: Season) -> Eligibility {
   claim result.is_of(season)
 
-  is_given = season.given_talks()
+  has_started = season.talks.map(talk => talk.has_started(season.as_of))
   var speakers = Set<Name>()
   for at, talk in season.talks {
     invariant every done in 0..at {
-      if is_given[done] and season.talks[done].invited is some(name) { speakers.has(name) }
+      if has_started[done] and season.talks[done].invited is some(name) { speakers.has(name) }
     }
 
     invariant every name in speakers {
-      any done in 0..at { is_given[done] and season.talks[done].invited == name }
+      any done in 0..at { has_started[done] and season.talks[done].invited == name }
     }
 
-    if is_given[at] and talk.invited is some(name) { speakers.add(name) }
+    if has_started[at] and talk.invited is some(name) { speakers.add(name) }
   }
 
-  Eligibility { is_given, has_spoken: season.members.map(member => speakers.has(member.name)) }
+  Eligibility { has_started, has_spoken: season.members.map(member => speakers.has(member.name)) }
 }
 
 // Every pairing is asked about, so a call here would slow a large plan by about 4%.
@@ -41,7 +41,7 @@ pub inline fn Eligibility.allows(self, season: Season, member: Size, talk: Size)
 
   season.members[member].can_give(season.talks[talk])
     and not season.members[member].needs_more_notice(season.talks[talk], season.as_of)
-    and if @is_given[talk] {
+    and if @has_started[talk] {
       season.talks[talk].invites(season.members[member])
     } else {
       not @has_spoken[member]

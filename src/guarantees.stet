@@ -6,12 +6,12 @@
 import ./eligibility { Eligibility }
 import ./season { Season, may_be_asked }
 
-// A talk that has been given is only its invited member's, and they may give no other.
+// A talk that has started is only for its invited member, and whoever gave one may give no other.
 pub spec fn may_give(season: Season, member: Int, talk: Int) -> Bool {
   0 <= member < season.members.size
     and 0 <= talk < season.talks.size
     and may_be_asked(season.members[member], season.talks[talk], season.as_of)
-    and if season.is_given(season.talks[talk]) {
+    and if season.talks[talk].has_started(season.as_of) {
       season.talks[talk].invited == season.members[member].name
     } else {
       not season.has_spoken(season.members[member])

@@ -709,12 +709,7 @@ const started_talk_plan = `
   {
     "talks": [{
       "talk": "Moriond Higgs", "dates": {"from": "2027-03-14", "to": "2027-03-20"},
-      "speaker": {"name": "Emi Sato", "institute": "KEK", "points": 230, "score":
-        {"service": 80, "stage": 150, "job_hunting": 0, "nomination": 0, "past_talks": 0}},
-      "backups": [
-        {"name": "Bruno Keller", "institute": "CERN", "points": -133, "score":
-          {"service": 280, "stage": 0, "job_hunting": 0, "nomination": 0, "past_talks": -413}}
-      ]
+      "speaker": null, "backups": []
     }, {
       "talk": "Moriond top", "dates": {"from": "2027-03-21", "to": "2027-03-27"},
       "speaker": {"name": "Ada Okafor", "institute": "CERN", "points": 680, "score":
@@ -735,16 +730,16 @@ const started_talk_plan = `
       "speaker": null, "backups": []
     }],
     "institutes": [
-      {"institute": "CERN", "membership": 20, "fair_share": 1.50, "talks": 1, "difference": -0.50},
-      {"institute": "DESY", "membership": 12, "fair_share": 0.90, "talks": 1, "difference": 0.10},
-      {"institute": "KEK", "membership": 8, "fair_share": 0.60, "talks": 1, "difference": 0.40}
+      {"institute": "CERN", "membership": 20, "fair_share": 1.00, "talks": 1, "difference": 0.00},
+      {"institute": "DESY", "membership": 12, "fair_share": 0.60, "talks": 1, "difference": 0.40},
+      {"institute": "KEK", "membership": 8, "fair_share": 0.40, "talks": 0, "difference": -0.40}
     ],
     "changes": [],
     "unusable_nominations": [{"member": "Chen Wei", "talk": "Moriond Higgs", "reason": "notice"}]
   }
   `
 
-test "the JSON gives notice as a reason, and 0 days allow a talk that has started" with scenarios {
+test "the JSON gives notice as a reason, and nobody for a talk that has started" with scenarios {
   input = example_with([
     ("2027-01-07", "2027-03-15"),
     (`["EPS Higgs"]`, `["EPS Higgs", "Moriond Higgs"], "notice_days": 1`),

@@ -2,7 +2,7 @@
 import time
 import ./planner
 import ./report
-import ./samples { add_declines, add_notice, mid_season, odd_season, random_season }
+import ./samples { add_declines, add_notice, day, mid_season, odd_season, random_season }
 import ./season { Policy, Season }
 
 fn is_eligible(season: Season, who: Int, what: Int) -> Bool {
@@ -10,7 +10,7 @@ fn is_eligible(season: Season, who: Int, what: Int) -> Bool {
     and is_available(season, who, what)
     and not season.members[who].declined.has(season.talks[what].name)
     and is_in_time(season, who, what)
-    and fits_the_given_talks(season, who, what)
+    and fits_the_started_talks(season, who, what)
 }
 
 // A letter that's sent on `as_of` leaves the member enough days, or they already have one.
@@ -22,13 +22,11 @@ fn is_in_time(season: Season, who: Int, what: Int) -> Bool {
   ready <= talk.dates.from
 }
 
-// Each talk that has been given is the only one for its invited member, and isn't for anyone else.
-fn fits_the_given_talks(season: Season, who: Int, what: Int) -> Bool {
+// Each talk that has started is the only one for its invited member, and isn't for anyone else.
+fn fits_the_started_talks(season: Season, who: Int, what: Int) -> Bool {
   for at, talk in season.talks {
     is_theirs = talk.invited == season.members[who].name
-    if talk.dates.from < season.as_of and is_theirs != (at == what) {
-      return season.talks.all(other => other.invited is none)
-    }
+    if talk.dates.from < season.as_of and is_theirs != (at == what) { return false }
   }
 
   true
@@ -179,6 +177,12 @@ test "a small season with notice gets the best of all possible plans" {
     if is_mid_season { small = mid_season(small, u64(seed)) }
     add_notice(edit small, u64(seed))
     expect_best(small)
+  }
+}
+
+test "a small season with no invitations gets the best plan once talks have started" {
+  for seed in 0..300 {
+    expect_best(Season { ..random_season(u64(seed), seed % 7, seed % 9), as_of: day(seed % 8) })
   }
 }
 

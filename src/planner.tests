@@ -331,10 +331,11 @@ test "a talk stays empty for want of notice, and the member may have a later one
   expect speaker_names(season_of([talk("A"), later], [ann])) == ["nobody", "Ann"]
 }
 
-test "only a member who needs no notice is asked for a talk that starts by as_of" {
+test "a talk needs a member with no notice on its first day, and gets nobody after that" {
+  (today, speaker): (Int, Size?) = each((10, 1), (11, none), (2_000_000, none))
   members = [Member { ..served("Ann", "CERN", 12), notice_days: 1 }, member("Bo")]
-  plan = assign(Season { ..season_of([talk("A")], members), as_of: day(each(10, 11, 2_000_000)) })
-  expect plan.speakers == [1] and plan.backups == [[]]
+  plan = assign(Season { ..season_of([talk("A")], members), as_of: day(today) })
+  expect plan.speakers == [speaker] and plan.backups == [[]]
 }
 
 test "an invited member keeps their talk as it draws near, and after it has been given" {

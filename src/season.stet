@@ -80,6 +80,12 @@ pub fn Member.can_give(self, talk: Talk) -> Bool {
 
 pub fn Talk.invites(self, member: Member) -> Bool { @invited == member.name }
 
+pub fn Talk.has_started(self, as_of: Date) -> Bool {
+  claim result == (@dates.from.day_number() < as_of.day_number())
+
+  time.days_between(as_of, @dates.from) < 0
+}
+
 // The talk starts at least as many days after `as_of` as the member needs, if they need any. Its
 // invited member has been asked already, and doesn't lose the talk as it draws near.
 pub spec fn has_notice(member: Member, talk: Talk, as_of: Date) -> Bool {
@@ -102,23 +108,8 @@ pub spec fn may_be_asked(member: Member, talk: Talk, as_of: Date) -> Bool {
 
 pub fn Season.has_invitations(self) -> Bool { @talks.any(talk => talk.invited is not none) }
 
-// In a season with any invitation, a talk whose first day is before `as_of` has been given.
-pub spec fn Season.is_given(self, talk: Talk) -> Bool {
-  talk.dates.from.day_number() < @as_of.day_number()
-    and any other in @talks { other.invited is not none }
-}
-
 pub spec fn Season.has_spoken(self, member: Member) -> Bool {
-  any talk in @talks { @is_given(talk) and talk.invited == member.name }
-}
-
-// Returns whether each talk has been given.
-internal fn Season.given_talks(self) -> List<Bool> {
-  claim result.size == @talks.size
-  claim every at, talk in @talks { result[at] == @is_given(talk) }
-
-  has_invitations = @has_invitations()
-  @talks.map(talk => has_invitations and talk.dates.from.day_number() < @as_of.day_number())
+  any talk in @talks { talk.has_started(@as_of) and talk.invited == member.name }
 }
 
 pub spec fn Season.invitation_stands(self, talk: Talk) -> Bool {

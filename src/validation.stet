@@ -76,7 +76,9 @@ pub spec fn invites_nobody_twice(talks: [Talk]) -> Bool {
 
 spec fn given_talks_have_speakers(season: Season) -> Bool {
   every talk in season.talks {
-    if season.is_given(talk) { season.invitation_stands(talk) }
+    if season.has_invitations() and talk.has_started(season.as_of) {
+      season.invitation_stands(talk)
+    }
   }
 }
 
@@ -146,9 +148,9 @@ fn check_invited_once(talks: [Talk]) {
 fn check_given_talks(season: Season) {
   claim succeeds == given_talks_have_speakers(season)
 
-  is_given = season.given_talks()
-  for at, talk in season.talks {
-    if is_given[at]
+  if not season.has_invitations() { return }
+  for talk in season.talks {
+    if talk.has_started(season.as_of)
         and not season.members.any(member => talk.invites(member) and member.can_give(talk)) {
       fail Mistake.started_without_speaker(talk.name)
     }
