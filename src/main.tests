@@ -751,3 +751,47 @@ test "the JSON gives notice as a reason, and nobody for a talk that has started"
     expect run_command("--json", input: input) == CommandResult { stdout }
   })
 }
+
+test "talks that are over are shown as missed, and their members get later ones" with scenarios {
+  stdout = """
+    Filled 1 of 4 talks.
+
+    Talk            Starts      Speaker     Institute  Points  Backups
+    Moriond Higgs   2027-03-14  (missed)
+    Moriond top     2027-03-21  (missed)
+    EPS Higgs       2027-07-12  Ada Okafor  CERN          680  Chen Wei; Dana Roth
+    Vertex upgrade  2027-09-06  (empty)
+
+    Institute  Members  Fair share  Talks  Difference
+    CERN            20        0.50      1       +0.50
+    DESY            12        0.30      0       -0.30
+    KEK              8        0.20      0       -0.20
+
+    """
+
+  with_tool(() => {
+    expect run_example([as_of("2027-04-01")]) == CommandResult { stdout }
+  })
+}
+
+test "a talk can still be filled on its first day" with scenarios {
+  stdout = """
+    Filled 2 of 4 talks.
+
+    Talk            Starts      Speaker     Institute  Points  Backups
+    Moriond Higgs   2027-03-14  (missed)
+    Moriond top     2027-03-21  Ada Okafor  CERN          680  -
+    EPS Higgs       2027-07-12  Chen Wei    DESY          530  Dana Roth; Bruno Keller
+    Vertex upgrade  2027-09-06  (empty)
+
+    Institute  Members  Fair share  Talks  Difference
+    CERN            20        1.00      1        0.00
+    DESY            12        0.60      1       +0.40
+    KEK              8        0.40      0       -0.40
+
+    """
+
+  with_tool(() => {
+    expect run_example([as_of("2027-03-21")]) == CommandResult { stdout }
+  })
+}

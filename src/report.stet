@@ -21,7 +21,14 @@ pub data Report {
 
 pub Report is Json { skip invitations }
 
-pub data Slot { talk: Text, dates: Period, speaker: Choice?, backups: List<Choice> }
+pub data Slot {
+  talk: Text,
+  dates: Period,
+  speaker: Choice?,
+  backups: List<Choice>,
+  is_missed: Bool = false,  // It has started, and has no speaker.
+}
+
 pub data Choice { name: Text, institute: Text, points: Int, score: Score }
 
 pub data Comparison {
@@ -32,7 +39,10 @@ pub data Comparison {
   difference: Talks,  // It's positive if the institute has more than its share.
 }
 
-Slot is Json { writes_null = true }
+Slot is Json {
+  writes_null = true
+  skip is_missed
+}
 
 // The report has a slot for each talk, which names the plan's speaker and backups for it.
 pub spec fn Report.names_the_plan(self, season: Season, plan: Plan) -> Bool {
@@ -46,6 +56,7 @@ spec fn Slot.is_of(self, season: Season, talk: Talk, speaker: Size?, backups: [S
   @talk == talk.name
     and @dates == talk.dates
     and (@speaker is none) == (speaker is none)
+    and @is_missed == (speaker is none and talk.has_started(season.as_of))
     and (if @speaker is some(shown) and speaker is some(member) {
       shown.is_of(season, member, talk)
     })
@@ -130,6 +141,7 @@ fn slot_of(season: Season, talk: Talk, speaker: Size?, backups: [Size]) -> Slot 
     dates: talk.dates,
     speaker: speaker.map(member => choice(season, member, talk)),
     backups: backups.map(member => choice(season, member, talk)),
+    is_missed: speaker is none and talk.has_started(season.as_of),
   }
 }
 
@@ -245,7 +257,7 @@ fn talk_table(slots: [Slot]) -> Text {
         if backups == "" { "-" } else { backups },
       ])
     } else {
-      row.push("(empty)")
+      row.push(if slot.is_missed { "(missed)" } else { "(empty)" })
     }
 
     rows.push(row)

@@ -1,5 +1,5 @@
 import ./planner
-import ./samples { invitation, member, random_season, season_of, talk }
+import ./samples { day, invitation, member, random_season, season_of, talk }
 import ./season { Member }
 
 fn report_on(season: Season) -> Report { describe(season, planner.assign(season)) }
@@ -20,6 +20,12 @@ test "the tables show speakers, backups, empty talks and shares" {
     CERN             1        0.33      1       +0.67
 
     """
+}
+
+test "a talk with no speaker is empty on its first day, and missed after that" {
+  (today, shown) = each((10, "(empty)"), (11, "(missed)"), (2_000_000, "(missed)"))
+  tables = report_on(Season { ..season_of([talk("A")], []), as_of: day(today) }).tables()
+  expect tables.lines()[3] == "A     2027-03-11  {shown}"
 }
 
 test "a name can't add a line to a table" {
