@@ -795,3 +795,59 @@ test "a talk can still be filled on its first day" with scenarios {
     expect run_example([as_of("2027-03-21")]) == CommandResult { stdout }
   })
 }
+
+fn with_invitations(news: [(Text, Text)]) -> List<(Text, Text)> {
+  var changes: List<(Text, Text)> = [
+    invite("Moriond Higgs", "Emi Sato"),
+    invite("Moriond top", "Ada Okafor"),
+    invite("EPS Higgs", "Chen Wei"),
+  ]
+
+  changes.extend(news)
+  changes
+}
+
+test "a talk that started with nobody invited doesn't stop the plan" with scenarios {
+  news = with_invitations([as_of("2027-09-07")])
+  stdout = """
+    Filled 3 of 4 talks. Kept 3 of 3 invitations.
+
+    Talk            Starts      Speaker     Institute  Points  Backups
+    Moriond Higgs   2027-03-14  Emi Sato    KEK           230  -
+    Moriond top     2027-03-21  Ada Okafor  CERN          680  -
+    EPS Higgs       2027-07-12  Chen Wei    DESY          530  -
+    Vertex upgrade  2027-09-06  (missed)
+
+    Institute  Members  Fair share  Talks  Difference
+    CERN            20        1.50      1       -0.50
+    DESY            12        0.90      1       +0.10
+    KEK              8        0.60      1       +0.40
+
+    """
+
+  with_tool(() => { expect run_example(news) == CommandResult { stdout } })
+}
+
+test "nor does one that its invited member declined" with scenarios {
+  news = with_invitations([as_of("2027-03-15"), field("Emi Sato", "declined", `["Moriond Higgs"]`)])
+  stdout = """
+    Filled 2 of 4 talks. Kept 2 of 3 invitations.
+
+    Talk            Starts      Speaker     Institute  Points  Backups
+    Moriond Higgs   2027-03-14  (missed)
+    Moriond top     2027-03-21  Ada Okafor  CERN          680  -
+    EPS Higgs       2027-07-12  Chen Wei    DESY          530  Dana Roth; Bruno Keller
+    Vertex upgrade  2027-09-06  (empty)
+
+    Institute  Members  Fair share  Talks  Difference
+    CERN            20        1.00      1        0.00
+    DESY            12        0.60      1       +0.40
+    KEK              8        0.40      0       -0.40
+
+    Changed talk   Was       Now  Why
+    Moriond Higgs  Emi Sato  -    declined
+
+    """
+
+  with_tool(() => { expect run_example(news) == CommandResult { stdout } })
+}
