@@ -2,7 +2,9 @@
 import time
 import ./planner
 import ./report
-import ./samples { add_declines, add_notice, day, mid_season, odd_season, random_season }
+import ./samples {
+  add_declines, add_notice, day, late_season, mid_season, odd_season, random_season,
+}
 import ./season { Policy, Season }
 
 fn is_eligible(season: Season, who: Int, what: Int) -> Bool {
@@ -22,14 +24,19 @@ fn is_in_time(season: Season, who: Int, what: Int) -> Bool {
   ready <= talk.dates.from
 }
 
-// Each talk that has started is the only one for its invited member, and isn't for anyone else.
+// A talk that has started is only for its invited member. Unless they declined it, they gave it,
+// and get no other.
 fn fits_the_started_talks(season: Season, who: Int, what: Int) -> Bool {
-  for at, talk in season.talks {
-    is_theirs = talk.invited == season.members[who].name
-    if talk.dates.from < season.as_of and is_theirs != (at == what) { return false }
+  member = season.members[who]
+  if season.talks[what].dates.from < season.as_of {
+    return season.talks[what].invited == member.name
   }
 
-  true
+  not season.talks.any(talk => {
+    talk.dates.from < season.as_of
+      and talk.invited == member.name
+      and not member.declined.has(talk.name)
+  })
 }
 
 fn is_available(season: Season, who: Int, what: Int) -> Bool {
@@ -186,6 +193,15 @@ test "a small season with no invitations gets the best plan once talks have star
   }
 }
 
+test "a small season gets the best plan of the rest, whichever talks were missed" {
+  needs_notice = each(false, true)
+  for seed in 0..600 {
+    var small = late_season(random_season(u64(seed), seed % 7, seed % 9), u64(seed))
+    if needs_notice { add_notice(edit small, u64(seed)) }
+    expect_best(small)
+  }
+}
+
 // The planner panics if its answer fails a check, so this is also a test that it finds the
 // evidence.
 test "a larger season gets a plan under any policy" (seed: u64, policy: Policy) {
@@ -267,6 +283,12 @@ test "nor can one in which members need notice" {
   expect not can_be_improved(real, planner.assign(real).speakers)
 }
 
+test "nor can one in which talks were missed" {
+  seed = u64(each(0..5))
+  real = late_season(random_season(seed, 40, each(45, 400)), seed)
+  expect not can_be_improved(real, planner.assign(real).speakers)
+}
+
 test "the search for an improvement finds one in just the plans that aren't best" {
   for seed in 0..30 {
     small = random_season(u64(seed), 3, 6)
@@ -280,11 +302,12 @@ test "the search for an improvement finds one in just the plans that aren't best
 }
 
 test "the backups are the free members who would make the best replacements, in order" {
-  is_mid_season = each(false, true)
+  when = each("early", "mid", "late")
   needs_notice = each(false, true)
   for seed in 0..200 {
     var small = random_season(u64(seed), 5, seed % 25)
-    if is_mid_season { small = mid_season(small, u64(seed)) }
+    if when == "mid" { small = mid_season(small, u64(seed)) }
+    if when == "late" { small = late_season(small, u64(seed)) }
     if needs_notice { add_notice(edit small, u64(seed)) }
     small.policy.backups = u16(seed % 4)
     plan = planner.assign(small)

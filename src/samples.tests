@@ -104,12 +104,11 @@ pub fn add_invitations(edit season: Season, seed: u64) {
   }
 }
 
-// A season with declines and invitations, in which some talks may have been given.
+// A season with declines and invitations, in which some talks may have been given. None is missed.
 pub fn mid_season(take season: Season, seed: u64) -> Season {
   add_declines(edit season, seed)
   add_invitations(edit season, seed)
 
-  // A talk can't have been given without a standing invitation.
   var today = day(Int(seed % 8))
   for each_talk in season.talks {
     stands = season.members.any(who => each_talk.invites(who) and who.can_give(each_talk))
@@ -117,6 +116,25 @@ pub fn mid_season(take season: Season, seed: u64) -> Season {
   }
 
   season.as_of = today
+  season
+}
+
+// A season with declines and invitations, on any of its days. Each talk that has started was given,
+// has nobody invited, or was declined by its invited member, who may lack its topic or dates too.
+pub fn late_season(take season: Season, seed: u64) -> Season {
+  add_declines(edit season, seed)
+  add_invitations(edit season, seed)
+
+  var rng = random.new(seed +% 4)
+  season.as_of = day(rng.below(9))
+  for each_talk in season.talks {
+    if each_talk.dates.from >= season.as_of { continue }
+    edit invited = season.members.first_where(who => each_talk.invites(who)) else continue
+    if not invited.can_give(each_talk) or rng.below(3) == 0 {
+      invited.declined.push(each_talk.name)
+    }
+  }
+
   season
 }
 
