@@ -17,7 +17,7 @@
 10. No plan weighs one institute's head count against another's count of listed members.
 11. A nomination that's ruled out by the member's topics, dates, decline or notice is listed once with its true reason, and no other is listed.
 12. If my invitation stands, I still have a talk.
-13. A talk that has been given never changes hands.
+13. A talk that has been given never changes hands, and its speaker gets no other.
 14. If a plan's speakers are all invited, and the only news is that one declines, their first backup, if they have one, gets that talk, even in a tie, and no other speaker changes.
 15. In a season with any invitation, every talk whose speaker isn't its invited member is listed once, with its true reason, and no other is listed.
 16. A season with no invitations, declines or need for notice, in which no talk has started, gets the plan that it got before there were any, ties included.
@@ -30,16 +30,16 @@
 - Head counts are given for every institute or for none, even for an institute with no listed members. A count of 0 is given, and `null` isn't. With none, the listed members are counted.
 - A season with only some head counts is refused, by naming the first institute without one and the first with one. Any other mistake is named ahead of that. Being too large isn't such a mistake, since it's only found by planning.
 - A nomination adds points, and isn't required.
-- A nomination can't be used if the member lacks the talk's topic, isn't available on all of its days, has declined it, or needs more notice. `declined` replaces any other reason, and `notice` is given only if there's no other. Such a nomination doesn't refuse the season or change its plan. The report lists it, even if the member has another talk or the talk is empty, in the season's order of talks and then of members. A nominee who could give the talk and wasn't chosen isn't listed, and nor is one who's only kept from it by a talk that has been given.
+- A nomination can't be used if the member lacks the talk's topic, isn't available on all of its days, has declined it, or needs more notice. `declined` replaces any other reason, and `notice` is given only if there's no other. Such a nomination doesn't refuse the season or change its plan. The report lists it, even if the member has another talk or the talk is empty, in the season's order of talks and then of members. A nominee who could give the talk and wasn't chosen isn't listed, and nor is one who's only kept from it because it has started, or they've given another.
 - A decline is for that talk alone, whether or not the member was invited to it. Listing it twice changes nothing.
 - Notice is counted from `as_of` to the talk's first day, and exactly enough will do. A member who needs 0 days can be asked on that day itself. Notice changes no score.
 - An invited member needs no notice for that talk, and their nomination for it isn't listed under `notice`. They need their full notice to be moved to another, even one on the same days.
 - An invitation stands if its member has the topic and dates, and hasn't declined, whatever notice they need. Otherwise it lapses, and both talk and member are free. It's kept only if that member gives that talk, so a speaker who's moved doesn't count as kept.
 - A lapsed invitation still counts as one: in the report's first line, in making a season one with invitations, and toward a member's two.
 - A member with two invitations is refused. If there are several, the one named is the one whose second talk comes first.
-- Only its invited member is eligible for a talk that has started, and they're eligible for no other. If it has no standing invitation, a season with any invitation is refused, by naming the first such talk. An unknown name or a second invitation is named ahead of that.
+- Only its invited member is eligible for a talk that has started, in any season. It has been given if the invitation stands. It's missed if nobody is invited, or they declined it, even if they lack its topic or dates too. Otherwise the season is refused, by naming the first such talk. An unknown name or a second invitation is named ahead of that.
 - A new `as_of` is news for rule 14, since it fades past talks, shortens notice and draws new lots. So is a new talk or member.
-- If a speaker declines and has no backup, others may be moved to fill that talk.
+- If a speaker declines and has no backup, others may be moved to fill that talk, unless it has started.
 - A member is known by name, with no id. The committee keeps one spelling for each person.
 - One member may be a backup for several talks, even the first backup.
 - The default weights in README.md are the settled ones, and so is the rounding of institute costs.

@@ -1,6 +1,6 @@
 // Says who may give which talk, once notice and the started talks are taken into account.
 import ./guarantees { may_give }
-import ./season { Name, Season }
+import ./season { Season }
 
 // This is worked out once, since every pairing is asked about.
 pub type Eligibility {
@@ -18,21 +18,13 @@ pub spec fn Eligibility.is_of(self, season: Season) -> Bool {
 pub fn Eligibility.new(season: Season) -> Eligibility {
   claim result.is_of(season)
 
-  has_started = season.talks.map(talk => talk.has_started(season.as_of))
-  var speakers = Set<Name>()
-  for at, talk in season.talks {
-    invariant every done in 0..at {
-      if has_started[done] and season.talks[done].invited is some(name) { speakers.has(name) }
-    }
-
-    invariant every name in speakers {
-      any done in 0..at { has_started[done] and season.talks[done].invited == name }
-    }
-
-    if has_started[at] and talk.invited is some(name) { speakers.add(name) }
+  started = season.talks.filter(talk => talk.has_started(season.as_of))
+  Eligibility {
+    has_started: season.talks.map(talk => talk.has_started(season.as_of)),
+    has_spoken: season.members.map(member => {
+      started.any(talk => talk.invites(member) and member.can_give(talk))
+    }),
   }
-
-  Eligibility { has_started, has_spoken: season.members.map(member => speakers.has(member.name)) }
 }
 
 // Every pairing is asked about, so a call here would slow a large plan by about 4%.

@@ -162,8 +162,8 @@ fn field(name: Str, key: Str, value: Str) -> (Text, Text) {
 
 fn invite(talk: Str, member: Str) -> (Text, Text) { field(talk, "invited", "\"{member}\"") }
 
-fn run_example(changes: [(Text, Text)]) -> CommandResult {
-  run_command("", input: example_with(changes.map(change => (change.0[..], change.1[..]))))
+fn run_example(changes: [(Text, Text)], args: Str = "") -> CommandResult {
+  run_command(args, input: example_with(changes.map(change => (change.0[..], change.1[..]))))
 }
 
 fn refusal(message: Str) -> CommandResult {
@@ -187,12 +187,23 @@ test "an invitation to a stranger is refused, and so is a member's second" with 
 
 fn as_of(date: Str) -> (Text, Text) { ("\"as_of\": \"2027-01-07\"", "\"as_of\": \"{date}\"") }
 
-test "a talk that has started with nobody invited is refused" with scenarios {
-  late = [as_of("2027-03-22"), invite("Moriond Higgs", "Emi Sato"), invite("EPS Higgs", "Chen Wei")]
+test "a started talk is refused if its invited member lacks the dates" with scenarios {
+  late: List<(Text, Text)> = [
+    as_of("2027-04-01"),
+    invite("Moriond top", "Ada Okafor"),
+    invite("EPS Higgs", "Chen Wei"),
+    ada_is_free_from("2027-04-01"),
+  ]
+
   with_tool(() => {
     expect run_example(late)
       == refusal(`"Moriond top" has started, but has no invited member who could give it`)
   })
+}
+
+fn ada_is_free_from(date: Str) -> (Text, Text) {
+  before = `"top"], "available": [{"from": "`
+  (before + "2027-03-01", before + date)
 }
 
 test "null invites nobody" with scenarios {
@@ -734,10 +745,14 @@ const started_talk_plan = `
       {"institute": "DESY", "membership": 12, "fair_share": 0.60, "talks": 1, "difference": 0.40},
       {"institute": "KEK", "membership": 8, "fair_share": 0.40, "talks": 0, "difference": -0.40}
     ],
-    "changes": [],
-    "unusable_nominations": [{"member": "Chen Wei", "talk": "Moriond Higgs", "reason": "notice"}]
+    "changes": CHANGES,
+    "unusable_nominations": UNUSABLE
   }
   `
+
+fn started_talk_json(changes: Str, unusable: Str) -> Text {
+  json.pretty(started_talk_plan.replace("CHANGES", changes).replace("UNUSABLE", unusable)) + "\n"
+}
 
 test "the JSON gives notice as a reason, and nobody for a talk that has started" with scenarios {
   input = example_with([
@@ -746,7 +761,8 @@ test "the JSON gives notice as a reason, and nobody for a talk that has started"
     (`"service_months": 4`, `"service_months": 4, "notice_days": 0`),
   ])
 
-  stdout = json.pretty(started_talk_plan) + "\n"
+  unusable = `[{"member": "Chen Wei", "talk": "Moriond Higgs", "reason": "notice"}]`
+  stdout = started_talk_json("[]", unusable)
   with_tool(() => {
     expect run_command("--json", input: input) == CommandResult { stdout }
   })
@@ -850,4 +866,43 @@ test "nor does one that its invited member declined" with scenarios {
     """
 
   with_tool(() => { expect run_example(news) == CommandResult { stdout } })
+}
+
+test "a member who wasn't invited to a missed talk is free to be a backup" with scenarios {
+  news = [as_of("2027-03-22"), invite("Moriond Higgs", "Emi Sato"), invite("EPS Higgs", "Chen Wei")]
+  stdout = """
+    Filled 2 of 4 talks. Kept 2 of 2 invitations.
+
+    Talk            Starts      Speaker   Institute  Points  Backups
+    Moriond Higgs   2027-03-14  Emi Sato  KEK           230  -
+    Moriond top     2027-03-21  (missed)
+    EPS Higgs       2027-07-12  Chen Wei  DESY          530  Ada Okafor; Dana Roth
+    Vertex upgrade  2027-09-06  (empty)
+
+    Institute  Members  Fair share  Talks  Difference
+    CERN            20        1.00      0       -1.00
+    DESY            12        0.60      1       +0.40
+    KEK              8        0.40      1       +0.60
+
+    """
+
+  with_tool(() => { expect run_example(news) == CommandResult { stdout } })
+}
+
+test "whoever declined a missed talk may have another, even without its dates" with scenarios {
+  news = [
+    as_of("2027-03-15"),
+    invite("Moriond Higgs", "Ada Okafor"),
+    invite("EPS Higgs", "Chen Wei"),
+    field("Ada Okafor", "declined", `["Moriond Higgs"]`),
+    ada_is_free_from("2027-03-21"),
+  ]
+
+  changes = `[{"talk": "Moriond Higgs", "was": "Ada Okafor", "now": null, "why": "declined"}, `
+    + `{"talk": "Moriond top", "was": null, "now": "Ada Okafor", "why": "new"}]`
+  unusable = `[{"member": "Ada Okafor", "talk": "Moriond Higgs", "reason": "declined"}]`
+  with_tool(() => {
+    expect run_example(news, "--json")
+      == CommandResult { stdout: started_talk_json(changes, unusable) }
+  })
 }

@@ -168,10 +168,12 @@ pub proof fn i_am_not_newly_asked_for_a_started_talk(season: Season, talk: Size,
   }
 }
 
-// A talk that I was invited to, and that began before `as_of`, stays mine, and has no backups.
+// A talk that I was invited to and didn't decline, and that began before `as_of`, stays mine, and
+// has no backups.
 pub proof fn a_given_talk_never_changes_hands(season: Season, talk: Size, me: Size) {
   require talk < season.talks.size, me < season.members.size
   require season.talks[talk].invited == season.members[me].name
+  require not season.members[me].declined.has(season.talks[talk].name)
   require season.talks[talk].dates.from.day_number() < season.as_of.day_number()
 
   claim if assign(season) returns plan {

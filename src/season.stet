@@ -108,12 +108,11 @@ pub spec fn may_be_asked(member: Member, talk: Talk, as_of: Date) -> Bool {
 
 pub fn Season.has_invitations(self) -> Bool { @talks.any(talk => talk.invited is not none) }
 
+// A talk has been given if it has started and its invitation stands.
 pub spec fn Season.has_spoken(self, member: Member) -> Bool {
-  any talk in @talks { talk.has_started(@as_of) and talk.invited == member.name }
-}
-
-pub spec fn Season.invitation_stands(self, talk: Talk) -> Bool {
-  any member in @members { talk.invited == member.name and is_eligible(member, talk) }
+  any talk in @talks {
+    talk.has_started(@as_of) and talk.invited == member.name and is_eligible(member, talk)
+  }
 }
 
 internal fn Season.listed_members(self, institute: Institute) -> Int {

@@ -1,6 +1,6 @@
 // Finds the slips in a season that would otherwise change the plan without anyone noticing.
 import ./names
-import ./season { Institute, Member, Name, Season, Talk }
+import ./season { Institute, Member, Name, Season, Talk, is_eligible }
 
 pub type Kind = topic | institute | talk | member
 
@@ -31,7 +31,7 @@ pub Mistake is Shown {
 }
 
 // Nothing is listed twice, all that's mentioned is declared, no head count is too small or missing,
-// nobody has two invitations, and each talk that has been given has one that stands.
+// nobody has two invitations, and each talk that has started was either given or missed.
 pub spec fn is_valid(season: Season) -> Bool {
   names.are_distinct(season.topics)
     and names.are_distinct(season.institutes.map(institute => institute.name))
@@ -42,7 +42,7 @@ pub spec fn is_valid(season: Season) -> Bool {
     and (every institute in season.institutes { counts_its_members(season, institute) })
     and counts_all_or_none(season.institutes)
     and invites_nobody_twice(season.talks)
-    and given_talks_have_speakers(season)
+    and started_talks_are_settled(season)
 }
 
 spec fn mentions_declared_names(season: Season, talk: Talk) -> Bool {
@@ -74,10 +74,14 @@ pub spec fn invites_nobody_twice(talks: [Talk]) -> Bool {
   }
 }
 
-spec fn given_talks_have_speakers(season: Season) -> Bool {
+spec fn started_talks_are_settled(season: Season) -> Bool {
   every talk in season.talks {
-    if season.has_invitations() and talk.has_started(season.as_of) {
-      season.invitation_stands(talk)
+    if talk.has_started(season.as_of) {
+      every member in season.members {
+        if talk.invited == member.name {
+          is_eligible(member, talk) or member.declined.has(talk.name)
+        }
+      }
     }
   }
 }
@@ -128,7 +132,7 @@ pub fn validate(season: Season) {
   }
 
   check_invited_once(season.talks)
-  check_given_talks(season)
+  check_started_talks(season)
 
   // This comes last, so that any other mistake is named first.
   check_head_counts(season.institutes)
@@ -145,15 +149,18 @@ fn check_invited_once(talks: [Talk]) {
   }
 }
 
-fn check_given_talks(season: Season) {
-  claim succeeds == given_talks_have_speakers(season)
+// An invited member who lacks the topic or dates, but hasn't declined, may have spoken all the
+// same, and could get a second talk if this one counted as missed.
+fn check_started_talks(season: Season) {
+  claim succeeds == started_talks_are_settled(season)
 
-  if not season.has_invitations() { return }
   for talk in season.talks {
-    if talk.has_started(season.as_of)
-        and not season.members.any(member => talk.invites(member) and member.can_give(talk)) {
-      fail Mistake.started_without_speaker(talk.name)
-    }
+    if not talk.has_started(season.as_of) { continue }
+    is_in_doubt = season.members.any(member => {
+      talk.invites(member) and not member.can_give(talk) and not member.declined.has(talk.name)
+    })
+
+    if is_in_doubt { fail Mistake.started_without_speaker(talk.name) }
   }
 }
 

@@ -64,24 +64,31 @@ test "a member with several invitations is refused by the first two, even if the
   expect validate(season_of(talks[..] + more, members)) fails :invited_twice("Cy", "C", "B")
 }
 
-test "the first talk that has started with no standing invitation is refused" {
-  lapsed = each(
-    Member { ..member("Cy"), declined: ["C"] },
-    Member { ..member("Cy"), available: [days(0, 11)] },
-    member("Cy", topics: []),
-  )
-
-  talks: List<Talk> = [invitation("A", "Bo"), invitation("C", "Cy"), talk("B")]
-  var late = season_of(talks, [member("Bo"), lapsed])
+test "the first started talk whose invited member lacks its topic or dates is refused" {
+  lapsed = each(Member { ..member("Cy"), available: [days(0, 11)] }, member("Cy", topics: []))
+  talks: List<Talk> = [
+    talk("D"),
+    invitation("A", "Bo"),
+    invitation("C", "Cy"),
+    invitation("B", "Di"),
+  ]
+  var late = season_of(talks, [member("Bo"), Member { ..lapsed, name: "Di" }, lapsed])
   late.as_of = day(10)
   validate(late)
   late.as_of = day(each(11, 2_000_000))
   expect validate(late) fails :started_without_speaker("C")
-  late.members[1] = member("Cy")
+
+  // Only a decline of that talk, by that member, shows that they didn't speak.
+  late.members[1].declined = ["C"]
+  late.members[2].declined = ["B"]
+  expect validate(late) fails :started_without_speaker("C")
+  late.members[2].declined = ["C"]
   expect validate(late) fails :started_without_speaker("B")
+  late.members[1].declined = ["B"]
+  validate(late)
 }
 
-test "no talk has been given in a season with no invitations" {
+test "a season with no invitations passes once its talks have started" {
   validate(Season { ..sound_season(), as_of: day(100) })
 }
 
@@ -119,7 +126,8 @@ test "any other mistake is named ahead of a missing head count" {
   expect validate(Season { ..mixed, talks: [talk("B")] }) fails :unknown(:talk, "A", "Bo")
   twice = Season { ..mixed, talks: [invitation("A", "Bo"), invitation("B", "Bo")] }
   expect validate(twice) fails :invited_twice("Bo", "A", "B")
-  late = Season { ..mixed, as_of: day(11), talks: [invitation("A", "Bo"), talk("B")] }
+  var late = Season { ..mixed, as_of: day(11), talks: [talk("A"), invitation("B", "Bo")] }
+  late.members[1].available = []
   expect validate(late) fails :started_without_speaker("B")
   expect validate(with_head_counts([none, 1, 0, 9])) fails :membership_too_small("CERN", 2)
 }

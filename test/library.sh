@@ -42,7 +42,8 @@ fn main() {
   eps = Talk { ..season.talks[0], invited: "Ann" }
   print_change(Season { ..season, talks: [eps], members: [season.members[0], Member { ..ann, declined: ["EPS"] }] })
   print_refusal(Season { ..season, talks: [eps, Talk { ..eps, name: "ICHEP" }] })
-  print_refusal(Season { ..season, as_of: dates.to, talks: [eps, Talk { ..eps, name: "ICHEP", invited: none }] })
+  print_refusal(Season { ..season, as_of: dates.to, talks: [Talk { ..eps, name: "ICHEP" }], members: [Member { ..ann, topics: [] }] })
+  print_missed(Season { ..season, as_of: dates.to, talks: [eps, Talk { ..eps, name: "ICHEP", invited: none }] })
   season.members[0].past_talks = List.filled(70_000, dates.from)
   print_refusal(season)
 }
@@ -75,6 +76,11 @@ fn print_change(season: Season) {
   Console.print("change: {row.talk} {row.was else "-"} {row.now else "-"} {why} of {report.invitations}")
 }
 
+fn print_missed(season: Season) {
+  slots = lib.describe(season, lib.assign(season)).talks
+  Console.print("missed: {slots.map(slot => slot.is_missed)}")
+}
+
 fn print_refusal(season: Season) {
   _ = lib.assign(season) catch e {
     match e {
@@ -105,5 +111,6 @@ unusable: Ann EPS notice
 change: EPS Ann Bo declined of 1
 twice: Ann EPS ICHEP
 started: ICHEP
+missed: [false, true]
 too large
 END
