@@ -4,7 +4,7 @@ import ./fairness
 import ./guarantees { filled_count, is_allowed }
 import ./invitations
 import ./names
-import ./season { Season, is_eligible }
+import ./season { Season, is_eligible, may_be_asked }
 import ./shares { Share }
 import ./solver
 import ./validation
@@ -169,7 +169,7 @@ pub proof fn i_am_not_newly_asked_for_a_started_talk(season: Season, talk: Size,
 }
 
 // A talk that I was invited to and didn't decline, and that began before `as_of`, stays mine, and
-// has no backups.
+// has no backups. I'm asked for no other.
 pub proof fn a_given_talk_never_changes_hands(season: Season, talk: Size, me: Size) {
   require talk < season.talks.size, me < season.members.size
   require season.talks[talk].invited == season.members[me].name
@@ -178,6 +178,12 @@ pub proof fn a_given_talk_never_changes_hands(season: Season, talk: Size, me: Si
 
   claim if assign(season) returns plan {
     plan.speakers[talk] == me and plan.backups[talk].size == 0
+  }
+
+  claim if assign(season) returns plan {
+    every other, speaker in plan.speakers {
+      if other != talk { speaker != me and not plan.backups[other].has(me) }
+    }
   }
 
   if assign(season) returns plan {
@@ -192,5 +198,41 @@ pub proof fn a_given_talk_never_changes_hands(season: Season, talk: Size, me: Si
     }
 
     prove if plan.backups[talk].size > 0 { plan.backups[talk][0] == me }
+  }
+}
+
+// A talk that began before `as_of` gets nobody if its invited member, if any, has declined it.
+pub proof fn a_missed_talk_has_nobody(season: Season, talk: Size) {
+  require talk < season.talks.size
+  require season.talks[talk].dates.from.day_number() < season.as_of.day_number()
+  require every member in season.members {
+    if season.talks[talk].invited == member.name { member.declined.has(season.talks[talk].name) }
+  }
+
+  claim if assign(season) returns plan {
+    plan.speakers[talk] is none and plan.backups[talk].size == 0
+  }
+
+  if assign(season) returns plan {
+    prove if plan.backups[talk].size > 0 {
+      guarantees.may_give(season, plan.backups[talk][0], talk)
+    }
+  }
+}
+
+// If I declined the talk that I was invited to, even one that has started, I don't go without while
+// a talk to come that I could be asked for stays empty.
+pub proof fn declining_leaves_me_free(season: Season, declined: Size, talk: Size, me: Size) {
+  require declined < season.talks.size, talk < season.talks.size, me < season.members.size
+  require season.talks[declined].invited == season.members[me].name
+  require season.members[me].declined.has(season.talks[declined].name)
+  require season.talks[talk].dates.from.day_number() >= season.as_of.day_number()
+  require may_be_asked(season.members[me], season.talks[talk], season.as_of)
+
+  claim if assign(season) returns plan { plan.speakers[talk] is not none or plan.speakers.has(me) }
+
+  if assign(season) returns plan and plan.speakers[talk] is none and not plan.speakers.has(me) {
+    prove guarantees.may_give(season, me, talk)
+    prove is_allowed(season, plan.speakers.with_item_at(talk, me))
   }
 }
