@@ -906,3 +906,39 @@ test "whoever declined a missed talk may have another, even without its dates" w
       == CommandResult { stdout: started_talk_json(changes, unusable) }
   })
 }
+
+test "notice is listed only for a talk to come, even for one who has spoken" with scenarios {
+  emi = `"to": "2027-03-31"}]`
+  news = with_invitations([
+    as_of("2027-03-15"),
+    notice("Ada Okafor", 1),
+    field("Dana Roth", "nominated_for", `["Moriond Higgs", "EPS Higgs"]`),
+    notice("Dana Roth", 120),
+    (emi, emi.replace("03-31", "07-31")),
+    field("Emi Sato", "nominated_for", `["EPS Higgs"]`),
+    notice("Emi Sato", 150),
+  ])
+
+  stdout = """
+    Filled 3 of 4 talks. Kept 3 of 3 invitations.
+
+    Talk            Starts      Speaker     Institute  Points  Backups
+    Moriond Higgs   2027-03-14  Emi Sato    KEK           230  -
+    Moriond top     2027-03-21  Ada Okafor  CERN          680  -
+    EPS Higgs       2027-07-12  Chen Wei    DESY          530  Bruno Keller
+    Vertex upgrade  2027-09-06  (empty)
+
+    Institute  Members  Fair share  Talks  Difference
+    CERN            20        1.50      1       -0.50
+    DESY            12        0.90      1       +0.10
+    KEK              8        0.60      1       +0.40
+
+    Unusable nomination  Talk           Ruled out by
+    Dana Roth            Moriond Higgs  dates
+    Dana Roth            EPS Higgs      notice
+    Emi Sato             EPS Higgs      notice
+
+    """
+
+  with_tool(() => { expect run_example(news) == CommandResult { stdout } })
+}
