@@ -7,7 +7,7 @@ import ./names
 import ./nominations { Unusable }
 import ./planner { Plan }
 import ./scoring { Score }
-import ./season { Season, Talk, may_be_asked }
+import ./season { Season, Talk, is_eligible, may_be_asked }
 import ./shares { Talks }
 import ./validation
 
@@ -194,6 +194,24 @@ pub proof fn no_nomination_is_lost(season: Season, plan: Plan) {
     validation.names_differ(season)
     nominations.each_is_listed_once(season, report.unusable_nominations)
   }
+}
+
+// Once a talk has started, the committee hears of a nomination for it only if the member lacks its
+// topic or dates, or has declined it.
+pub proof fn a_started_talk_lists_only_slips(season: Season, plan: Plan, talk: Size, me: Size) {
+  require validation.is_valid(season), talk < season.talks.size, me < season.members.size
+  require season.talks[talk].dates.from.day_number() < season.as_of.day_number()
+
+  spec is_slip = season.members[me].nominated_for.has(season.talks[talk].name)
+    and not is_eligible(season.members[me], season.talks[talk])
+
+  claim if describe(season, plan) returns report {
+    is_slip == any row in report.unusable_nominations {
+      row.talk == season.talks[talk].name and row.member == season.members[me].name
+    }
+  }
+
+  validation.names_differ(season)
 }
 
 // The committee is never told that a talk's own speaker or backup can't give it.
