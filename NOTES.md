@@ -1,8 +1,7 @@
 # Notes
 
 ## Open questions about the spec
-- Should notice ever undo an invitation? The ticket on notice doesn't mention invitations. Counting an invited member's notice from each new `as_of` would take their talk away as it drew near, and refuse the season once they had given it, against rules 12 and 13. So they count as already asked for that talk. The season doesn't say when a letter went out, so an invitation that the committee itself sent too late stands too, until it's declined.
-- Should a nomination be listed under `notice` once its talk has been given by someone else, or its member has given another? For now it is, as it would be under `topic` or `dates`.
+None.
 
 ## Rules that must always hold
 1. No talk has two speakers, and no member gets two talks.
@@ -15,7 +14,7 @@
 8. A talk's backups are its best replacements, each listed once, and as many as the policy and the free members allow.
 9. The report's names, points and counts are those of the plan.
 10. No plan weighs one institute's head count against another's count of listed members.
-11. A nomination that's ruled out by the member's topics, dates, decline or notice is listed once with its true reason, and no other is listed.
+11. A nomination that's ruled out by the member's topics, dates or decline, or by notice for a talk that hasn't started, is listed once with its true reason, and no other is listed.
 12. If my invitation stands, I still have a talk.
 13. A talk that has been given never changes hands, and its speaker gets no other.
 14. If a plan's speakers are all invited, and the only news is that one declines, their first backup, if they have one, gets that talk, even in a tie, and no other speaker changes.
@@ -30,10 +29,10 @@
 - Head counts are given for every institute or for none, even for an institute with no listed members. A count of 0 is given, and `null` isn't. With none, the listed members are counted.
 - A season with only some head counts is refused, by naming the first institute without one and the first with one. Any other mistake is named ahead of that. Being too large isn't such a mistake, since it's only found by planning.
 - A nomination adds points, and isn't required.
-- A nomination can't be used if the member lacks the talk's topic, isn't available on all of its days, has declined it, or needs more notice. `declined` replaces any other reason, and `notice` is given only if there's no other. Such a nomination doesn't refuse the season or change its plan. The report lists it, even if the member has another talk or the talk is empty, in the season's order of talks and then of members. A nominee who could give the talk and wasn't chosen isn't listed, and nor is one who's only kept from it because it has started, or they've given another.
+- A nomination can't be used if the member lacks the talk's topic, isn't available on all of its days, has declined it, or needs more notice. `declined` replaces any other reason, and `notice` is given only if there's no other and the talk hasn't started. Such a nomination doesn't refuse the season or change its plan. The report lists it, even if the member has another talk, or has given one, or the talk is empty, in the season's order of talks and then of members. A nominee who could give the talk and wasn't chosen isn't listed, and nor is one who's only kept from it because it has started, or they've given another.
 - A decline is for that talk alone, whether or not the member was invited to it. Listing it twice changes nothing.
 - Notice is counted from `as_of` to the talk's first day, and exactly enough will do. A member who needs 0 days can be asked on that day itself. Notice changes no score.
-- An invited member needs no notice for that talk, and their nomination for it isn't listed under `notice`. They need their full notice to be moved to another, even one on the same days.
+- Notice never undoes an invitation, even if the talk is brought forward. An invited member needs none for that talk, and their nomination for it isn't listed under `notice`. They need their full notice to be moved to another, even one on the same days.
 - An invitation stands if its member has the topic and dates, and hasn't declined, whatever notice they need. Otherwise it lapses, and both talk and member are free. It's kept only if that member gives that talk, so a speaker who's moved doesn't count as kept.
 - A lapsed invitation still counts as one: in the report's first line, in making a season one with invitations, and toward a member's two.
 - A member with two invitations is refused. If there are several, the one named is the one whose second talk comes first.

@@ -754,15 +754,14 @@ fn started_talk_json(changes: Str, unusable: Str) -> Text {
   json.pretty(started_talk_plan.replace("CHANGES", changes).replace("UNUSABLE", unusable)) + "\n"
 }
 
-test "the JSON gives notice as a reason, and nobody for a talk that has started" with scenarios {
+test "in the JSON, a missed talk is empty, and lists nothing under notice" with scenarios {
   input = example_with([
     ("2027-01-07", "2027-03-15"),
     (`["EPS Higgs"]`, `["EPS Higgs", "Moriond Higgs"], "notice_days": 1`),
     (`"service_months": 4`, `"service_months": 4, "notice_days": 0`),
   ])
 
-  unusable = `[{"member": "Chen Wei", "talk": "Moriond Higgs", "reason": "notice"}]`
-  stdout = started_talk_json("[]", unusable)
+  stdout = started_talk_json("[]", "[]")
   with_tool(() => {
     expect run_command("--json", input: input) == CommandResult { stdout }
   })

@@ -339,7 +339,11 @@ fn unusable_nominations(season: Season) -> List<(Text, Text, Text)> {
       if not member.topics.has(season.talks[what].topic) { faults.push("topic") }
       if not is_available(season, who, what) { faults.push("dates") }
       if member.declined.has(name) { faults = ["declined"] }
-      if faults.is_empty() and not is_in_time(season, who, what) { faults = ["notice"] }
+      is_to_come = season.talks[what].dates.from >= season.as_of
+      if faults.is_empty() and is_to_come and not is_in_time(season, who, what) {
+        faults = ["notice"]
+      }
+
       if not faults.is_empty() { found.push_unique((what, who, faults.join(" and "))) }
     }
   }
@@ -349,7 +353,9 @@ fn unusable_nominations(season: Season) -> List<(Text, Text, Text)> {
 
 test "the report lists just the nominations that can't be used" (seed: u64) {
   var drawn = random_season(seed, each(2, 12), 30)
-  if each(false, true) { drawn = mid_season(drawn, seed) }
+  when = each("early", "mid", "late")
+  if when == "mid" { drawn = mid_season(drawn, seed) }
+  if when == "late" { drawn = late_season(drawn, seed) }
   if each(false, true) { add_notice(edit drawn, seed) }
   for edit member in drawn.members {
     member.nominated_for = member.nominated_for.reversed() + member.nominated_for

@@ -3,7 +3,7 @@
 import json { Json }
 import time { Date }
 import ./dates
-import ./season { Member, Season, Talk, has_notice, is_eligible, may_be_asked }
+import ./season { Member, Season, Talk, has_notice, is_eligible }
 
 pub data Unusable { member: Text, talk: Text, reason: Reason }
 
@@ -40,13 +40,18 @@ pub spec fn Reason.is_true_of(self, member: Member, talk: Talk, as_of: Date) -> 
     and (self is :topic) == is_available
 }
 
+// Notice isn't held against a nominee once the talk has started, since by then nobody has any.
+spec fn is_ruled_out(member: Member, talk: Talk, as_of: Date) -> Bool {
+  not is_eligible(member, talk) or not (talk.has_started(as_of) or has_notice(member, talk, as_of))
+}
+
 pub fn reason_against(member: Member, talk: Talk, as_of: Date) -> Reason? {
-  claim (result is none) == may_be_asked(member, talk, as_of)
+  claim (result is not none) == is_ruled_out(member, talk, as_of)
   claim if result is some(reason) { reason.is_true_of(member, talk, as_of) }
 
   if member.declined.has(talk.name) { return :declined }
   match (member.topics.has(talk.topic), dates.covers(member.available, talk.dates)) {
-    (true, true) if member.needs_more_notice(talk, as_of) => :notice
+    (true, true) if not talk.has_started(as_of) and member.needs_more_notice(talk, as_of) => :notice
     (true, true) => none
     (false, true) => :topic
     (true, false) => :dates
@@ -55,7 +60,7 @@ pub fn reason_against(member: Member, talk: Talk, as_of: Date) -> Reason? {
 }
 
 spec fn is_unusable(member: Member, talk: Talk, as_of: Date) -> Bool {
-  member.nominated_for.has(talk.name) and not may_be_asked(member, talk, as_of)
+  member.nominated_for.has(talk.name) and is_ruled_out(member, talk, as_of)
 }
 
 spec fn Unusable.names(self, member: Member, talk: Talk) -> Bool {
@@ -137,8 +142,8 @@ pub fn unusable(season: Season) -> List<Unusable> {
   listed
 }
 
-// A pairing has one row, with its true reason, if it's a nomination that the member couldn't take
-// up. Any other has none.
+// A pairing has one row, with its true reason, if it's a nomination that's ruled out. Any other has
+// none.
 pub spec fn are_accounted_for(season: Season, listed: [Unusable]) -> Bool {
   every talk in season.talks {
     every member in season.members { is_accounted_for(listed, member, talk, season.as_of) }

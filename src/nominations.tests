@@ -65,7 +65,18 @@ test "notice is the reason only if there's no other" {
 test "notice isn't held against a talk's invited member, before or after it has been given" {
   members = [nominee("Ann", ["A", "B"]), nominee("Bo", ["A", "B"])]
   var season = season_of([invitation("A", "Ann"), invitation("B", "Bo")], members)
+  season.talks[1].dates = days(12, 12)
   season.as_of = day(each(0, 11))
-  season.members[0].notice_days = 11
+  season.members[0].notice_days = 13
   expect lines(season) == ["Ann, B: notice"]
+}
+
+test "notice is listed up to a talk's first day, and only the other reasons after that" {
+  ann = Member { ..nominee("Ann", ["A"]), notice_days: 1 }
+  var season = season_of([talk("A")], [ann, Member { ..ann, name: "Bo", topics: [] }])
+  season.as_of = day(10)
+  expect lines(season) == ["Ann, A: notice", "Bo, A: topic"]
+  expect json.encode(unusable(season)[0].reason) == `"notice"`
+  season.as_of = day(each(11, 2_000_000))
+  expect lines(season) == ["Bo, A: topic"]
 }

@@ -181,8 +181,7 @@ pub proof fn the_report_keeps_the_rules(season: Season) {
   }
 }
 
-// Each nomination is either one that the member could take up, or is listed once with its true
-// reason, and never both.
+// Each nomination that's ruled out is listed once with its true reason, and no other is listed.
 pub proof fn no_nomination_is_lost(season: Season, plan: Plan) {
   require validation.is_valid(season)
 

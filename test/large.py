@@ -65,12 +65,11 @@ def add_news(season, plan):
     members = {member["name"]: member for member in season["members"]}
     talks = []
     for talk, slot in zip(season["talks"], plan["talks"]):
-        has_started = talk["dates"]["from"] < season["as_of"]
         if slot["speaker"]:
             talk["invited"] = slot["speaker"]["name"]
-            if not has_started and rng.random() < 0.2:
+            if not has_started(season, talk) and rng.random() < 0.2:
                 members[talk["invited"]]["declined"] = [talk["name"]]
-        elif has_started:
+        elif has_started(season, talk):
             talk["dates"] = period(20, 4)
         talks.append(talk)
         if rng.random() < 0.2:
@@ -82,6 +81,10 @@ def add_notice(season):
     rng = random.Random(2)
     for member in season["members"]:
         member["notice_days"] = rng.choice([0, 0, 14, 42, 90, 65535])
+
+
+def has_started(season, talk):
+    return talk["dates"]["from"] < season["as_of"]
 
 
 def is_too_soon(season, member, talk):
@@ -153,7 +156,8 @@ def check_nominations(season, plan):
     for who, member in enumerate(season["members"]):
         for name in member["nominated_for"]:
             at, talk = talks[name]
-            if reason := reason_against(member, talk) or (is_too_soon(season, member, talk) and "notice"):
+            lacks_notice = not has_started(season, talk) and is_too_soon(season, member, talk)
+            if reason := reason_against(member, talk) or (lacks_notice and "notice"):
                 found[at, who] = {"member": member["name"], "talk": name, "reason": reason}
 
     assert plan["unusable_nominations"] == [found[key] for key in sorted(found)]
