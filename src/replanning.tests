@@ -1,7 +1,9 @@
 // Plays a committee that follows README.md's steps for planning again. Keep the two in step.
 import json
+import random
 import ./planner
 import ./report
+import ./samples { add_invitations, add_notice, late_season, random_season }
 import ./season { Name, Season }
 
 const example: [u8] = embed "../examples/season.json"
@@ -33,4 +35,31 @@ test "a speaker who won't move keeps their talk, and one who will hands it on" {
   season.talks[2].invited = "Chen Wei"
   follow_the_steps(edit season, (who, what) => will_move or (who, what) != (0, 1))
   expect season.talks.map(talk => talk.invited) == invited
+}
+
+test "nobody whose invitation stands ends up without a talk that they accept" {
+  is_late = each(false, true)
+  for seed in 0..300 {
+    var season = random_season(u64(seed), 10, 12), rng = random.new(~u64(seed))
+    if is_late {
+      season = late_season(season, u64(seed))
+      add_notice(edit season, u64(seed))
+    } else {
+      add_invitations(edit season, u64(seed))
+    }
+
+    // Each member accepts the talk that they were invited to, and about half of the others.
+    before = copy season
+    accepts = before.members.map(member => {
+      before.talks.map(talk => talk.invites(member) or rng.below(2) == 0)
+    })
+
+    follow_the_steps(edit season, (who, what) => accepts[who][what])
+    speakers = planner.assign(season).speakers
+    for who, member in before.members {
+      if before.talks.any(talk => talk.invites(member) and member.can_give(talk)) {
+        expect speakers.find(who) is some(what) and accepts[who][what]
+      }
+    }
+  }
 }
