@@ -941,3 +941,29 @@ test "notice is listed only for a talk to come, even for one who has spoken" wit
 
   with_tool(() => { expect run_example(news) == CommandResult { stdout } })
 }
+
+test "a moved speaker who declines while still invited to their old talk keeps it" with scenarios {
+  news = [
+    invite("Moriond Higgs", "Ada Okafor"),
+    invite("EPS Higgs", "Chen Wei"),
+    field("Ada Okafor", "declined", `["Moriond top"]`),
+  ]
+
+  stdout = """
+    Filled 2 of 4 talks. Kept 2 of 2 invitations.
+
+    Talk            Starts      Speaker     Institute  Points  Backups
+    Moriond Higgs   2027-03-14  Ada Okafor  CERN          930  Emi Sato; Bruno Keller
+    Moriond top     2027-03-21  (empty)
+    EPS Higgs       2027-07-12  Chen Wei    DESY          530  Dana Roth; Bruno Keller
+    Vertex upgrade  2027-09-06  (empty)
+
+    Institute  Members  Fair share  Talks  Difference
+    CERN            20        1.00      1        0.00
+    DESY            12        0.60      1       +0.40
+    KEK              8        0.40      0       -0.40
+
+    """
+
+  with_tool(() => { expect run_example(news) == CommandResult { stdout } })
+}

@@ -3,7 +3,9 @@ import json
 import random
 import ./planner
 import ./report
-import ./samples { add_invitations, add_notice, late_season, random_season }
+import ./samples {
+  add_invitations, add_notice, invitation, late_season, member, random_season, season_of, talk,
+}
 import ./season { Name, Season }
 
 const example: [u8] = embed "../examples/season.json"
@@ -15,13 +17,26 @@ fn follow_the_steps(edit season: Season, accepts: fn(Int, Int) -> Bool) {
     changed = report.describe(season, planner.assign(season)).changes
     if changed.is_empty() { return }
     for row in changed {
-      what = season.talks.find_where(talk => talk.name == row.talk) else panic("it's declared")
+      // The talk is left alone until its moved speaker has accepted their new one.
+      if row.why is :moved { continue }
+
+      what = position_of(season, row.talk)
       season.talks[what].invited = none
       who = season.members.find_where(member => row.now == member.name) else continue
+      has_accepted = accepts(who, what)
+      if not has_accepted { season.members[who].declined.push(season.talks[what].name) }
+      if changed.first_where(other => other.why is :moved and other.was == row.now) is some(move) {
+        if not has_accepted { continue }
+        season.talks[position_of(season, move.talk)].invited = none
+      }
+
       season.talks[what].invited = season.members[who].name
-      if not accepts(who, what) { season.members[who].declined.push(season.talks[what].name) }
     }
   }
+}
+
+fn position_of(season: Season, name: Str) -> Size {
+  season.talks.find_where(talk => talk.name == name) else panic("the talk is declared")
 }
 
 test "a speaker who won't move keeps their talk, and one who will hands it on" {
@@ -34,6 +49,21 @@ test "a speaker who won't move keeps their talk, and one who will hands it on" {
   season.talks[0].invited = "Ada Okafor"
   season.talks[2].invited = "Chen Wei"
   follow_the_steps(edit season, (who, what) => will_move or (who, what) != (0, 1))
+  expect season.talks.map(talk => talk.invited) == invited
+}
+
+test "in a chain of moves, each speaker is asked once the talk that they'd move to is free" {
+  (refuser, invited): (Int, List<Name?>) =
+    each((0, [none, "Ann", "Bo"]), (1, ["Ann", none, "Bo"]), (2, ["Ann", "Bo", none]))
+
+  talks = [talk("A", "a"), invitation("B", "Ann", "b"), invitation("C", "Bo", "c")]
+  var season = season_of(talks, [
+    member("Ann", topics: ["a", "b"]),
+    member("Bo", topics: ["b", "c"]),
+    member("Cy", topics: ["c"]),
+  ])
+
+  follow_the_steps(edit season, (who, _) => who != refuser)
   expect season.talks.map(talk => talk.invited) == invited
 }
 
