@@ -52,6 +52,13 @@ test "one invitation is counted in the singular, whether it's kept or not" {
   }
 }
 
+test "the first line puts commas in all of its numbers" {
+  one = report_on(season_of([invitation("A", "Ann")], [member("Ann")]))
+  large = Report { ..one, talks: List.filled(3000, one.talks[0]), invitations: 1000 }
+  expect large.tables().lines()[0]
+    == "Filled 3,000 of 3,000 talks. Kept 1,000 of 1,000 invitations."
+}
+
 test "the report names the plan's members, and its comparison adds up" (seed: u64) {
   mixed = random_season(seed, 12, 30)
   plan = planner.assign(mixed)

@@ -187,8 +187,8 @@ def check_tables(plan, kept, invitations, printed):
         [re.split(" {2,}", line) for line in part.splitlines()] for part in printed.split("\n\n")
     )
     slots = plan["talks"]
-    filled = f"Filled {sum(1 for slot in slots if slot['speaker'])} of {len(slots):,} talks."
-    assert summary == [[f"{filled} Kept {kept} of {invitations:,} invitations." if invitations else filled]]
+    filled = f"Filled {sum(1 for slot in slots if slot['speaker']):,} of {len(slots):,} talks."
+    assert summary == [[f"{filled} Kept {kept:,} of {invitations:,} invitations." if invitations else filled]]
     assert talks[1:] == [[slot["talk"], slot["dates"]["from"], *speaker_cells(slot)] for slot in slots]
     assert [[name, *map(float, numbers)] for name, *numbers in institutes[1:]] == [
         [row[field] for field in ("institute", "membership", "fair_share", "talks", "difference")]
