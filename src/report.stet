@@ -252,10 +252,10 @@ pub fn Report.tables(self) -> Text {
 
 fn Report.summary(self) -> Text {
   filled = @talks.count(slot => slot.speaker is not none)
-  var line = "Filled {filled} of {@talks.size.with_noun("talk", "talks")}."
+  var line = "Filled {filled.with_commas()} of {@talks.size.with_noun("talk", "talks")}."
   if @invitations > 0 {
     kept = @invitations - @changes.count(change => change.was is not none)
-    line.add(" Kept {kept} of {@invitations.with_noun("invitation", "invitations")}.")
+    line.add(" Kept {kept.with_commas()} of {@invitations.with_noun("invitation", "invitations")}.")
   }
 
   line + "\n"
