@@ -1,8 +1,8 @@
 import random
 import ./flows
 import ./samples {
-  add_notice, count_the_rest, day, days, invitation, member, mid_season, odd_season, season_of,
-  talk,
+  add_notice, count_the_rest, day, days, invitation, late_season, member, mid_season, odd_season,
+  season_of, talk,
 }
 import ./season { Institute, Member, Months, Name, Policy, Talk }
 
@@ -267,7 +267,9 @@ fn with_speakers_invited(take season: Season, plan: Plan) -> Season {
 
 test "a declined talk goes to its first backup, even in a tie, and nobody else moves" (seed: u64) {
   var before = tied_season(seed, each(8, 25))
-  if each(false, true) { before = mid_season(before, seed) }
+  when = each("early", "mid", "late")
+  if when == "mid" { before = mid_season(before, seed) }
+  if when == "late" { before = late_season(before, seed) }
   if each(false, true) { add_notice(edit before, seed) }
   plan = assign(before)
   invited = with_speakers_invited(before, plan)
@@ -373,4 +375,19 @@ test "with no invitations, a talk that's over gets nobody, and leaves its member
   later = Talk { ..talk("B"), dates: days(50, 52) }
   plan = assign(Season { ..season_of([talk("A"), later], [ann, member("Bo")]), as_of: day(20) })
   expect plan.speakers == [none, 0] and plan.backups == [[], [1]]
+}
+
+// The plans are those that the program gave before talks could be missed.
+test "ties fall as they always did on the last day that no talk has started" {
+  members = List.filled_by(9, index => member("{index}", "{index % 3}"))
+  var tied = season_of(List.filled_by(4, index => talk("{index}")), members)
+  tied.as_of = day(10)
+  first = assign(tied)
+  expect first.speakers == [2, 3, 8, 7] and first.backups == [[5, 6], [6, 0], [5, 6], [4, 1]]
+
+  tied.talks[0].invited = "0"
+  tied.talks[1].invited = "1"
+  tied.members[1].declined = ["1"]
+  again = assign(tied)
+  expect again.speakers == [0, 3, 8, 7] and again.backups == [[2, 5], [2, 5], [2, 5], [4, 1]]
 }

@@ -1,7 +1,7 @@
 #!/usr/bin/env python3
 # Plans a season of real size and one ten times larger with the built program, plans each again
-# in mid-season, with and without notice, and checks the rules on what it prints. To time another
-# size, pass the numbers of talks and members.
+# in mid-season, with and without notice, and once more when talks have been missed. It checks the
+# rules on what it prints. To time another size, pass the numbers of talks and members.
 import collections
 import datetime
 import json
@@ -119,9 +119,9 @@ def check(season, plan):
     by_name = {member["name"]: member for member in season["members"]}
     for talk, names in zip(season["talks"], eligible):
         names -= {name for name in names if is_too_soon(season, by_name[name], talk)}
-    given = {talk["name"]: talk["invited"] for talk in season["talks"] if talk["dates"]["from"] < season["as_of"]}
-    have_spoken = set(given.values())
-    eligible = [{given[name]} if name in given else eligible[at] - have_spoken for name, at in position.items()]
+    started = {at: eligible[at] & {talk.get("invited")} for at, talk in enumerate(season["talks"]) if has_started(season, talk)}
+    have_spoken = set().union(*started.values())
+    eligible = [started.get(at, names - have_spoken) for at, names in enumerate(eligible)]
 
     slots = plan["talks"]
     assert [slot["talk"] for slot in slots] == [talk["name"] for talk in season["talks"]]
@@ -182,14 +182,14 @@ def check_changes(season, plan):
 
 
 # The tables that the committee reads have to say what the JSON does, cell for cell.
-def check_tables(plan, kept, invitations, printed):
+def check_tables(season, plan, kept, invitations, printed):
     summary, talks, institutes, *changes, nominations = (
         [re.split(" {2,}", line) for line in part.splitlines()] for part in printed.split("\n\n")
     )
     slots = plan["talks"]
     filled = f"Filled {sum(1 for slot in slots if slot['speaker']):,} of {len(slots):,} talks."
     assert summary == [[f"{filled} Kept {kept:,} of {invitations:,} invitations." if invitations else filled]]
-    assert talks[1:] == [[slot["talk"], slot["dates"]["from"], *speaker_cells(slot)] for slot in slots]
+    assert talks[1:] == [[slot["talk"], slot["dates"]["from"], *speaker_cells(season, slot)] for slot in slots]
     assert [[name, *map(float, numbers)] for name, *numbers in institutes[1:]] == [
         [row[field] for field in ("institute", "membership", "fair_share", "talks", "difference")]
         for row in plan["institutes"]
@@ -199,10 +199,10 @@ def check_tables(plan, kept, invitations, printed):
     assert nominations[1:] == [[row["member"], row["talk"], row["reason"]] for row in plan["unusable_nominations"]]
 
 
-def speaker_cells(slot):
+def speaker_cells(season, slot):
     speaker = slot["speaker"]
     if not speaker:
-        return ["(empty)"]
+        return ["(missed)" if has_started(season, slot) else "(empty)"]
     backups = "; ".join(backup["name"] for backup in slot["backups"])
     return [speaker["name"], speaker["institute"], str(speaker["points"]), backups or "-"]
 
@@ -216,7 +216,7 @@ def plan_and_check(season):
     filled = check(season, plan)
     check_nominations(season, plan)
     kept, invitations = check_changes(season, plan)
-    check_tables(plan, kept, invitations, subprocess.check_output([os.environ["PROGRAM"]], input=text).decode())
+    check_tables(season, plan, kept, invitations, subprocess.check_output([os.environ["PROGRAM"]], input=text).decode())
     print(
         f"filled {filled} of {len(season['talks'])} talks from {len(season['members'])} members, "
         f"and kept {kept} of {invitations} invitations, in {seconds:.2f} s"
@@ -230,4 +230,6 @@ for talk_count, member_count in sizes:
     add_news(season, plan_and_check(season))
     plan_and_check(season)
     add_notice(season)
+    plan_and_check(season)
+    season["as_of"] = date(120)
     plan_and_check(season)
