@@ -31,11 +31,13 @@ pub fn Eligibility.new(season: Season) -> Eligibility {
 pub inline fn Eligibility.allows(self, season: Season, member: Size, talk: Size) -> Bool {
   claim if @is_of(season) { result == may_give(season, member, talk) }
 
-  season.members[member].can_give(season.talks[talk])
+  is_open = if @has_started[talk] {
+    season.talks[talk].invites(season.members[member])
+  } else {
+    not @has_spoken[member]
+  }
+
+  is_open
+    and season.members[member].can_give(season.talks[talk])
     and not season.members[member].needs_more_notice(season.talks[talk], season.as_of)
-    and if @has_started[talk] {
-      season.talks[talk].invites(season.members[member])
-    } else {
-      not @has_spoken[member]
-    }
 }
