@@ -33,10 +33,10 @@ None.
 - A decline is for that talk alone, whether or not the member was invited to it. Listing it twice changes nothing.
 - Notice is counted from `as_of` to the talk's first day, and exactly enough will do. A member who needs 0 days can be asked on that day itself. Notice changes no score.
 - Notice never undoes an invitation, even if the talk is brought forward. An invited member needs none for that talk, and their nomination for it isn't listed under `notice`. They need their full notice to be moved to another, even one on the same days.
-- An invitation stands if its member has the topic and dates, and hasn't declined, whatever notice they need. Otherwise it lapses, and both talk and member are free. It's kept only if that member gives that talk, so a speaker who's moved doesn't count as kept.
+- An invitation stands if its member has the topic and dates, and hasn't declined, whatever notice they need. Otherwise it lapses, and both talk and member are free, unless the talk has started. It's kept only if that member gives that talk, so a speaker who's moved doesn't count as kept.
 - A lapsed invitation still counts as one: in the report's first line, in making a season one with invitations, and toward a member's two.
 - A member with two invitations is refused. If there are several, the one named is the one whose second talk comes first.
-- Only its invited member is eligible for a talk that has started, in any season. It has been given if the invitation stands. It's missed if nobody is invited, or they declined it, even if they lack its topic or dates too. Otherwise the season is refused, by naming the first such talk. An unknown name or a second invitation is named ahead of that.
+- A started talk that its invited member declined is missed, even if they lack its topic or dates too. If they lack either and haven't declined, the season is refused, by naming the first such talk. An unknown name or a second invitation is named ahead of that.
 - A new `as_of` is news for rule 14, since it fades past talks, shortens notice and draws new lots. So is a new talk or member.
 - If a speaker declines and has no backup, others may be moved to fill that talk, unless it has started.
 - A member is known by name, with no id. The committee keeps one spelling for each person.
