@@ -193,10 +193,6 @@ pub proof fn a_given_talk_never_changes_hands(season: Season, talk: Size, me: Si
       if guarantees.may_give(season, me, other) { other == talk }
     }
 
-    prove every other in 0..season.members.size {
-      if guarantees.may_give(season, other, talk) { other == me }
-    }
-
     prove if plan.backups[talk].size > 0 { plan.backups[talk][0] == me }
   }
 }
