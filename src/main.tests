@@ -1,7 +1,9 @@
 // These tests run the real main on a simulated machine.
 import server/scenarios { CommandResult, run_command }
 
-const example: [u8] = embed "../examples/season.json"
+with scenarios
+
+const example: Str = embed "../examples/season.json"
 
 const example_plan = """
   Filled 3 of 4 talks.
@@ -19,68 +21,71 @@ const example_plan = """
 
   """
 
-fn with_tool(scene: fn()) {
-  scenarios.run(main, autostart: false, files: [("season.json", example.utf8_lossy())], scene)
-}
-
-test "the example is planned from a file or from standard input" with scenarios {
-  with_tool(() => {
-    expect run_command("season.json") == CommandResult { stdout: example_plan }
-    expect run_command("", input: example.utf8_lossy()) == CommandResult { stdout: example_plan }
+// `file` is what season.json holds.
+fn run_tool(args: Str, input: Str = "", file: Str = "") -> CommandResult {
+  var result = CommandResult {}
+  scenarios.run(main, autostart: false, files: [("season.json", file)], () => {
+    result = run_command(args, input: input)
   })
+
+  result
 }
 
-test "JSON output has the parts of each score, and null for an empty talk" with scenarios {
-  with_tool(() => {
-    printed = json.parse(run_command("season.json --json").stdout)
-    talks = printed.at("talks")
-    expect talks.item(0).at("speaker").at("name").text() == "Emi Sato"
-    expect talks.item(0).at("backups").item(0).at("score").at("past_talks").int() == -468
-    expect talks.item(3).at("speaker").json() == "null"
-    expect printed.at("institutes").item(0).at("difference").json() == "-0.50"
-  })
+fn expect_output(input: Str, stdout: Str, args: Str = "") {
+  expect run_tool(args, input) == CommandResult { stdout }
 }
 
-// The example, with each text replaced by the one beside it.
-fn example_with(changes: [(Str, Str)]) -> Text {
-  var input = example.utf8_lossy()
-  for (original, changed) in changes {
-    expect input.contains(original)
-    input = input.replace(original, changed)
+fn expect_refusal(input: Str, message: Str, args: Str = "") {
+  expect run_tool(args, input) == CommandResult { exit_code: 1, stderr: "talks: {message}\n" }
+}
+
+// A replacement in a season's JSON.
+data Edit { original: Text, changed: Text }
+
+fn edited(season: Str, edits: [Edit]) -> Text {
+  var text = copy season
+  for each_edit in edits {
+    expect text.contains(each_edit.original)
+    text = text.replace(each_edit.original, each_edit.changed)
   }
 
-  input
+  text
 }
 
-fn expect_refusal(original: Str, changed: Str, message: Str) {
-  input = example_with([(original, changed)])
-  expect run_command("", input: input)
-    == CommandResult { exit_code: 1, stderr: "talks: {message}\n" }
+fn example_with(edits: [Edit]) -> Text { edited(example, edits) }
+
+fn retype(original: Str, changed: Str) -> Edit { Edit { original, changed } }
+
+// Adds a field to the talk or member of this name.
+fn field(name: Str, key: Str, value: Str) -> Edit {
+  retype("\"name\": \"{name}\"", "\"name\": \"{name}\", \"{key}\": {value}")
 }
 
-test "a mistake in the season is named, and nothing is planned" with scenarios {
-  with_tool(() => {
-    expect_refusal(
-      "job_hunting",
-      "jobhunting",
-      `"members[0]": line 19: jobhunting isn't allowed here. Did you mean job_hunting?`,
-    )
-    expect_refusal("2027-03-20", "2027-03-02", `"talks[0].dates": ends before it begins`)
-    expect_refusal("6.5", "-1", `"members[2].service_months": must be 0 to 1200`)
-    expect_refusal(
-      `"backups": 2`,
-      `"institute_step": 0`,
-      `"policy.institute_step": must be at least 1`,
-    )
-    expect_refusal("Emi Sato", " ", `"members[4].name": can't be blank`)
-    expect_refusal("Emi Sato", "chen wei", `the member "chen wei" is listed twice`)
-    expect_refusal(`["EPS Higgs"]`, `["EPS"]`, `"Chen Wei" names an unknown talk, "EPS"`)
-    expect_refusal(
-      `"membership": 8`,
-      `"membership": 0`,
-      `the membership of "KEK" is less than the 1 listed among the members`,
-    )
-  })
+fn invite(talk: Str, member: Str) -> Edit { field(talk, "invited", "\"{member}\"") }
+
+fn decline(member: Str, talk: Str) -> Edit { field(member, "declined", "[\"{talk}\"]") }
+
+fn notice(member: Str, days: Int) -> Edit { field(member, "notice_days", "{days}") }
+
+fn as_of(date: Str) -> Edit { retype(`"as_of": "2027-01-07"`, "\"as_of\": \"{date}\"") }
+
+fn no_head_count(count: Int) -> Edit { retype(", \"membership\": {count}", "") }
+
+fn ada_is_free_from(date: Str) -> Edit {
+  before = `"top"], "available": [{"from": "`
+  retype(before + "2027-03-01", before + date)
+}
+
+// Invites the speakers of `example_plan`, and then adds the news.
+fn with_invitations(news: [Edit]) -> List<Edit> {
+  var edits: List<Edit> = [
+    invite("Moriond Higgs", "Emi Sato"),
+    invite("Moriond top", "Ada Okafor"),
+    invite("EPS Higgs", "Chen Wei"),
+  ]
+
+  edits.extend(news)
+  edits
 }
 
 // A season of one talk. Ada is free all month, and Bruno, its nominee, on just its days.
@@ -105,124 +110,134 @@ fn eps_season(institutes: Str) -> Text {
   season.replace("INSTITUTES", institutes)
 }
 
-fn missing_count(uncounted: Str, counted: Str) -> CommandResult {
-  stderr = "talks: \"{uncounted}\" has no membership, though \"{counted}\" has one: "
-    + "give it for every institute or for none\n"
-  CommandResult { exit_code: 1, stderr }
+fn with_dates(shape: Str) -> Text {
+  shape
+    .replace("EPS_DATES", `"dates": {"from": "2027-07-12", "to": "2027-07-16"}`)
+    .replace("ALL_YEAR", `"available": [{"from": "2027-01-01", "to": "2027-12-31"}]`)
 }
 
-test "a season with only some head counts is refused" with scenarios {
-  only_kek = example_with([(`, "membership": 20`, ""), (`, "membership": 12`, "")])
+test "the example is planned from a file or from standard input" {
+  expect run_tool("season.json", file: example) == CommandResult { stdout: example_plan }
+  expect_output(example, example_plan)
+}
+
+test "JSON output has the parts of each score, and null for an empty talk" {
+  printed = json.parse(run_tool("season.json --json", file: example).stdout)
+  talks = printed.at("talks")
+  expect talks.item(0).at("speaker").at("name").text() == "Emi Sato"
+  expect talks.item(0).at("backups").item(0).at("score").at("past_talks").int() == -468
+  expect talks.item(3).at("speaker").json() == "null"
+  expect printed.at("institutes").item(0).at("difference").json() == "-0.50"
+}
+
+test "a mistake in the season is named, and nothing is planned" {
+  (original, changed, message) = each(
+    (
+      "job_hunting",
+      "jobhunting",
+      `"members[0]": line 19: jobhunting isn't allowed here. Did you mean job_hunting?`,
+    ),
+    ("2027-03-20", "2027-03-02", `"talks[0].dates": ends before it begins`),
+    ("6.5", "-1", `"members[2].service_months": must be 0 to 1200`),
+    (`"backups": 2`, `"institute_step": 0`, `"policy.institute_step": must be at least 1`),
+    ("Emi Sato", " ", `"members[4].name": can't be blank`),
+    ("Emi Sato", "chen wei", `the member "chen wei" is listed twice`),
+    (`["EPS Higgs"]`, `["EPS"]`, `"Chen Wei" names an unknown talk, "EPS"`),
+    (
+      `"membership": 8`,
+      `"membership": 0`,
+      `the membership of "KEK" is less than the 1 listed among the members`,
+    ),
+  )
+
+  expect_refusal(example_with([retype(original, changed)]), message)
+}
+
+test "a season with only some head counts is refused" {
+  advice = "give it for every institute or for none"
+  expect_refusal(
+    example_with([no_head_count(20), no_head_count(12)]),
+    `"CERN" has no membership, though "KEK" has one: ` + advice,
+  )
+
   zero_and_null = eps_season(
     `[{"name": "DESY", "membership": 0}, {"name": "CERN", "membership": 20}, `
       + `{"name": "KEK", "membership": null}]`
   )
 
-  with_tool(() => {
-    expect run_command("", input: only_kek) == missing_count("CERN", "KEK")
-    expect run_command("--json", input: zero_and_null) == missing_count("KEK", "DESY")
-  })
+  message = `"KEK" has no membership, though "DESY" has one: ` + advice
+  expect_refusal(zero_and_null, message, "--json")
 }
 
-test "a head count that's too small is named ahead of one that's missing" with scenarios {
-  input = eps_season(`[{"name": "DESY"}, {"name": "CERN", "membership": 1}]`)
-  stderr = "talks: the membership of \"CERN\" is less than the 2 listed among the members\n"
-  with_tool(() => {
-    expect run_command("", input: input) == CommandResult { exit_code: 1, stderr }
-  })
+test "a head count that's too small is named ahead of one that's missing" {
+  expect_refusal(
+    eps_season(`[{"name": "DESY"}, {"name": "CERN", "membership": 1}]`),
+    `the membership of "CERN" is less than the 2 listed among the members`,
+  )
 }
 
-test "a head count of 0 is given" with scenarios {
-  input = example_with([(`"membership": 8}`, `"membership": 8}, {"name": "LAL", "membership": 0}`)])
+test "a head count of 0 is given" {
+  input =
+    example_with([retype(`"membership": 8}`, `"membership": 8}, {"name": "LAL", "membership": 0}`)])
   stdout = example_plan + "LAL              0        0.00      0        0.00\n"
-  with_tool(() => {
-    expect run_command("", input: input) == CommandResult { stdout }
-  })
+  expect_output(input, stdout)
 }
 
-test "a member who's listed again with other spacing is refused" with scenarios {
-  with_tool(() => {
-    for name in ["Ada  Okafor", "Ada\u{a0}Okafor", "Ada Okafor\u{200b}"] {
-      run = run_command("", input: example.utf8_lossy().replace("Emi Sato", name))
-      expect run.exit_code == 1 and run.stdout == ""
-      expect run.stderr.starts_with(`talks: the member "Ada`)
-      expect run.stderr.ends_with("\" is listed twice\n")
-    }
-  })
+test "a member who's listed again with other spacing is refused" {
+  name = each("Ada  Okafor", "Ada\u{a0}Okafor", "Ada Okafor\u{200b}")
+  expect_refusal(example_with([retype("Emi Sato", name)]), "the member \"{name}\" is listed twice")
 }
 
-test "a talk isn't given to a member whose name shows nothing" with scenarios {
-  with_tool(() => expect_refusal("Emi Sato", "\u{200e}", `"members[4].name": can't be blank`))
+test "a talk isn't given to a member whose name shows nothing" {
+  expect_refusal(
+    example_with([retype("Emi Sato", "\u{200e}")]),
+    `"members[4].name": can't be blank`,
+  )
 }
 
-// The change that adds a field to the example's talk or member of this name.
-fn field(name: Str, key: Str, value: Str) -> (Text, Text) {
-  ("\"name\": \"{name}\"", "\"name\": \"{name}\", \"{key}\": {value}")
-}
-
-fn invite(talk: Str, member: Str) -> (Text, Text) { field(talk, "invited", "\"{member}\"") }
-
-fn run_example(changes: [(Text, Text)], args: Str = "") -> CommandResult {
-  run_command(args, input: example_with(changes.map(change => (change.0[..], change.1[..]))))
-}
-
-fn refusal(message: Str) -> CommandResult {
-  CommandResult { exit_code: 1, stderr: "talks: {message}\n" }
-}
-
-test "an invitation to a stranger is refused, and so is a member's second" with scenarios {
+test "an invitation to a stranger is refused, and so is a member's second" {
   twice = [
     invite("Moriond Higgs", "Chen Wei"),
     invite("Moriond top", "Ada Okafor"),
     invite("EPS Higgs", "Chen Wei"),
   ]
 
-  with_tool(() => {
-    expect run_example([invite("EPS Higgs", "Chen")])
-      == refusal(`"EPS Higgs" names an unknown member, "Chen"`)
-    expect run_example(twice)
-      == refusal(`"Chen Wei" is invited to both "Moriond Higgs" and "EPS Higgs"`)
-  })
+  expect_refusal(
+    example_with([invite("EPS Higgs", "Chen")]),
+    `"EPS Higgs" names an unknown member, "Chen"`,
+  )
+  expect_refusal(
+    example_with(twice),
+    `"Chen Wei" is invited to both "Moriond Higgs" and "EPS Higgs"`,
+  )
 }
 
-fn as_of(date: Str) -> (Text, Text) { ("\"as_of\": \"2027-01-07\"", "\"as_of\": \"{date}\"") }
-
-test "a started talk is refused if its invited member lacks the dates" with scenarios {
-  late: List<(Text, Text)> = [
+test "a started talk is refused if its invited member lacks the dates" {
+  late = [
     as_of("2027-04-01"),
     invite("Moriond top", "Ada Okafor"),
     invite("EPS Higgs", "Chen Wei"),
     ada_is_free_from("2027-04-01"),
   ]
 
-  with_tool(() => {
-    expect run_example(late)
-      == refusal(`"Moriond top" has started, but has no invited member who could give it`)
-  })
+  expect_refusal(
+    example_with(late),
+    `"Moriond top" has started, but has no invited member who could give it`,
+  )
 }
 
-fn ada_is_free_from(date: Str) -> (Text, Text) {
-  before = `"top"], "available": [{"from": "`
-  (before + "2027-03-01", before + date)
+test "null invites nobody" {
+  expect_output(example_with([field("EPS Higgs", "invited", "null")]), example_plan)
 }
 
-test "null invites nobody" with scenarios {
-  with_tool(() => {
-    expect run_example([field("EPS Higgs", "invited", "null")])
-      == CommandResult { stdout: example_plan }
-  })
-}
-
-test "a missing file or a wrong option exits with 2" with scenarios {
-  with_tool(() => {
-    expect run_command("x")
-      == CommandResult { exit_code: 2, stderr: "talks: \"x\": no such file or folder\n" }
-    expect run_command("--wrong").exit_code == 2
-  })
+test "a missing file or a wrong option exits with 2" {
+  expect run_tool("x")
+    == CommandResult { exit_code: 2, stderr: "talks: \"x\": no such file or folder\n" }
+  expect run_tool("--wrong").exit_code == 2
 }
 
 test "damaged input is planned or refused, and never panics" (position: u16, new_byte: u8?) {
-  var input = copy example
+  var input = copy example.bytes
   index = Int(position) % input.size
   if new_byte is some(byte) { input[index] = byte } else { input.truncate(index) }
   output = render_plan(input, false) catch _ { return }
@@ -252,43 +267,36 @@ fn eps_json(backups: Str, membership: Int, unusable: Str) -> Text {
   json.pretty(filled.replace("UNUSABLE", unusable)) + "\n"
 }
 
-test "the JSON ends with an empty list if a nominee just wasn't chosen" with scenarios {
+test "the JSON ends with an empty list if a nominee just wasn't chosen" {
   bruno = `{"name":"Bruno Keller","institute":"CERN","points":250,"score":`
     + `{"service":0,"stage":0,"job_hunting":0,"nomination":250,"past_talks":0}}`
-  with_tool(() => {
-    expect run_command("--json", input: eps_season(`[{"name": "CERN"}]`))
-      == CommandResult { stdout: eps_json(bruno, 2, "") }
-  })
+  expect_output(eps_season(`[{"name": "CERN"}]`), eps_json(bruno, 2, ""), "--json")
 }
 
-test "the JSON ends with the nominations that can't be used" with scenarios {
+test "the JSON ends with the nominations that can't be used" {
   chen = `{"name": "Chen Wei", "institute": "CERN", "stage": "student", "topics": ["top"], `
     + `"available": [], "nominated_for": ["EPS Higgs"]}`
-  input = eps_season(`[{"name": "CERN"}]`)
-    .replace("2027-07-14", "2027-07-13")
-    .replace(`["EPS Higgs"]}`, `["EPS Higgs"]}, ` + chen)
+  input = edited(eps_season(`[{"name": "CERN"}]`), [
+    retype("2027-07-14", "2027-07-13"),
+    retype(`["EPS Higgs"]}`, `["EPS Higgs"]}, ` + chen),
+  ])
+
   unusable = `{"member":"Bruno Keller","talk":"EPS Higgs","reason":"dates"},`
     + `{"member":"Chen Wei","talk":"EPS Higgs","reason":"topic and dates"}`
-  with_tool(() => {
-    expect run_command("--json", input: input)
-      == CommandResult { stdout: eps_json("", 3, unusable) }
-  })
+  expect_output(input, eps_json("", 3, unusable), "--json")
 }
 
-test "the tables end with the nominations that can't be used" with scenarios {
+test "the tables end with the nominations that can't be used" {
   input = example_with([
-    (`, "membership": 20`, ""),
-    (`, "membership": 12`, ""),
-    (`, "membership": 8`, ""),
-    (`"service_months": 14`, `"service_months": 14, "nominated_for": ["Vertex upgrade"]`),
-    (
-      `"service_months": 4`,
-      `"service_months": 4, "nominated_for": ["Vertex upgrade", "EPS Higgs"]`,
-    ),
-    (
-      `["2025-01-07"]`,
-      `["2025-01-07"], `
-        + `"nominated_for": ["Vertex upgrade", "Moriond Higgs", "Vertex upgrade", "EPS Higgs"]`,
+    no_head_count(20),
+    no_head_count(12),
+    no_head_count(8),
+    field("Bruno Keller", "nominated_for", `["Vertex upgrade"]`),
+    field("Emi Sato", "nominated_for", `["Vertex upgrade", "EPS Higgs"]`),
+    field(
+      "Dana Roth",
+      "nominated_for",
+      `["Vertex upgrade", "Moriond Higgs", "Vertex upgrade", "EPS Higgs"]`,
     ),
   ])
 
@@ -315,9 +323,7 @@ test "the tables end with the nominations that can't be used" with scenarios {
 
     """
 
-  with_tool(() => {
-    expect run_command("", input: input) == CommandResult { stdout }
-  })
+  expect_output(input, stdout)
 }
 
 // Only Ada can give the new tracker talk, and Dana would score far more than Chen, who's invited.
@@ -344,12 +350,6 @@ const three_eps_talks = `
     ]
   }
   `
-
-fn with_dates(shape: Str) -> Text {
-  shape
-    .replace("EPS_DATES", `"dates": {"from": "2027-07-12", "to": "2027-07-16"}`)
-    .replace("ALL_YEAR", `"available": [{"from": "2027-01-01", "to": "2027-12-31"}]`)
-}
 
 const three_eps_talks_plan = `
   {
@@ -386,21 +386,13 @@ const three_eps_talks_plan = `
   }
   `
 
-test "the JSON lists the changed talks before the nominations" with scenarios {
+test "the JSON lists the changed talks before the nominations" {
   stdout = json.pretty(with_dates(three_eps_talks_plan)) + "\n"
-  with_tool(() => {
-    expect run_command("--json", input: with_dates(three_eps_talks)) == CommandResult { stdout }
-  })
+  expect_output(with_dates(three_eps_talks), stdout, "--json")
 }
 
-test "a declined talk goes to its first backup, and the report says so" with scenarios {
-  news = [
-    invite("Moriond Higgs", "Emi Sato"),
-    invite("Moriond top", "Ada Okafor"),
-    invite("EPS Higgs", "Chen Wei"),
-    field("Chen Wei", "declined", `["EPS Higgs"]`),
-  ]
-
+test "a declined talk goes to its first backup, and the report says so" {
+  news = with_invitations([decline("Chen Wei", "EPS Higgs")])
   stdout = """
     Filled 3 of 4 talks. Kept 2 of 3 invitations.
 
@@ -423,15 +415,15 @@ test "a declined talk goes to its first backup, and the report says so" with sce
 
     """
 
-  with_tool(() => { expect run_example(news) == CommandResult { stdout } })
+  expect_output(example_with(news), stdout)
 }
 
-test "a speaker who won't move declines the other talk" with scenarios {
+test "a speaker who won't move declines the other talk" {
   news = [
     invite("Moriond Higgs", "Ada Okafor"),
     invite("EPS Higgs", "Bruno Keller"),
     field("Vertex upgrade", "invited", "null"),
-    field("Ada Okafor", "declined", `["Moriond top"]`),
+    decline("Ada Okafor", "Moriond top"),
     field("Dana Roth", "declined", `["EPS Higgs", "EPS Higgs"]`),
   ]
 
@@ -451,10 +443,10 @@ test "a speaker who won't move declines the other talk" with scenarios {
 
     """
 
-  with_tool(() => { expect run_example(news) == CommandResult { stdout } })
+  expect_output(example_with(news), stdout)
 }
 
-test "the tables list moved speakers, new ones and lapsed invitations" with scenarios {
+test "the tables list moved speakers, new ones and lapsed invitations" {
   news = [
     as_of("2027-03-14"),
     invite("Moriond Higgs", "Ada Okafor"),
@@ -483,15 +475,15 @@ test "the tables list moved speakers, new ones and lapsed invitations" with scen
 
     """
 
-  with_tool(() => { expect run_example(news) == CommandResult { stdout } })
+  expect_output(example_with(news), stdout)
 }
 
-test "a talk that has been given stays, and makes no nomination unusable" with scenarios {
+test "a talk that has been given stays, and makes no nomination unusable" {
   news = [
     as_of("2027-03-15"),
     invite("Moriond Higgs", "Ada Okafor"),
     invite("EPS Higgs", "Chen Wei"),
-    (`["Moriond Higgs"]`, `["Moriond Higgs", "Moriond top"]`),
+    retype(`["Moriond Higgs"]`, `["Moriond Higgs", "Moriond top"]`),
     field("Emi Sato", "nominated_for", `["Moriond Higgs"]`),
   ]
 
@@ -511,10 +503,10 @@ test "a talk that has been given stays, and makes no nomination unusable" with s
 
     """
 
-  with_tool(() => { expect run_example(news) == CommandResult { stdout } })
+  expect_output(example_with(news), stdout)
 }
 
-test "of two backups who tie, the one who drew the earlier lot steps in" with scenarios {
+test "of two backups who tie, the one who drew the earlier lot steps in" {
   season = `
     {
       "as_of": "2027-01-07", "topics": ["higgs", "top"], "institutes": [{"name": "CERN"}],
@@ -549,14 +541,10 @@ test "of two backups who tie, the one who drew the earlier lot steps in" with sc
 
     """
 
-  with_tool(() => {
-    expect run_command("", input: with_dates(season)) == CommandResult { stdout }
-  })
+  expect_output(with_dates(season), stdout)
 }
 
-fn notice(member: Str, days: Int) -> (Text, Text) { field(member, "notice_days", "{days}") }
-
-test "66 days of notice are enough for a talk in 66 days, and 67 aren't" with scenarios {
+test "66 days of notice are enough for a talk in 66 days, and 67 aren't" {
   news = [notice("Bruno Keller", 67), notice("Emi Sato", 66)]
   stdout = """
     Filled 3 of 4 talks.
@@ -574,19 +562,16 @@ test "66 days of notice are enough for a talk in 66 days, and 67 aren't" with sc
 
     """
 
-  with_tool(() => { expect run_example(news) == CommandResult { stdout } })
+  expect_output(example_with(news), stdout)
 }
 
-test "a talk that's declined late passes over a backup who needs more notice" with scenarios {
-  news = [
+test "a talk that's declined late passes over a backup who needs more notice" {
+  news = with_invitations([
     as_of("2027-06-14"),
-    invite("Moriond Higgs", "Emi Sato"),
-    invite("Moriond top", "Ada Okafor"),
-    invite("EPS Higgs", "Chen Wei"),
-    field("Chen Wei", "declined", `["EPS Higgs"]`),
+    decline("Chen Wei", "EPS Higgs"),
     notice("Bruno Keller", 14),
     notice("Dana Roth", 42),
-  ]
+  ])
 
   stdout = """
     Filled 3 of 4 talks. Kept 2 of 3 invitations.
@@ -610,10 +595,10 @@ test "a talk that's declined late passes over a backup who needs more notice" wi
 
     """
 
-  with_tool(() => { expect run_example(news) == CommandResult { stdout } })
+  expect_output(example_with(news), stdout)
 }
 
-test "notice has to be a whole number from 0 to 65535" with scenarios {
+test "notice has to be a whole number from 0 to 65535" {
   (value, message) = each(
     ("-1", "must be 0 to 65535"),
     ("65536", "must be 0 to 65535"),
@@ -622,13 +607,13 @@ test "notice has to be a whole number from 0 to 65535" with scenarios {
     ("null", "is null"),
   )
 
-  with_tool(() => {
-    expect run_example([field("Bruno Keller", "notice_days", value)])
-      == refusal("\"members[1].notice_days\": {message}")
-  })
+  expect_refusal(
+    example_with([field("Bruno Keller", "notice_days", value)]),
+    "\"members[1].notice_days\": {message}",
+  )
 }
 
-test "a nominee who needs more notice is listed, and may have a later talk" with scenarios {
+test "a nominee who needs more notice is listed, and may have a later talk" {
   news = [notice("Ada Okafor", 73), notice("Emi Sato", 67)]
   stdout = """
     Filled 3 of 4 talks.
@@ -649,10 +634,10 @@ test "a nominee who needs more notice is listed, and may have a later talk" with
 
     """
 
-  with_tool(() => { expect run_example(news) == CommandResult { stdout } })
+  expect_output(example_with(news), stdout)
 }
 
-test "a talk stays empty if its only speaker needs more notice" with scenarios {
+test "a talk stays empty if its only speaker needs more notice" {
   news = [notice("Ada Okafor", 74)]
   stdout = """
     Filled 2 of 4 talks.
@@ -673,13 +658,13 @@ test "a talk stays empty if its only speaker needs more notice" with scenarios {
 
     """
 
-  with_tool(() => { expect run_example(news) == CommandResult { stdout } })
+  expect_output(example_with(news), stdout)
 }
 
-test "a nomination that's ruled out by more than notice keeps its reason" with scenarios {
-  news: List<(Text, Text)> = [
-    (`["EPS Higgs"]`, `["EPS Higgs", "Moriond top"]`),
-    field("Chen Wei", "declined", `["EPS Higgs"]`),
+test "a nomination that's ruled out by more than notice keeps its reason" {
+  news = [
+    retype(`["EPS Higgs"]`, `["EPS Higgs", "Moriond top"]`),
+    decline("Chen Wei", "EPS Higgs"),
     notice("Chen Wei", 200),
     field(
       "Dana Roth",
@@ -713,7 +698,7 @@ test "a nomination that's ruled out by more than notice keeps its reason" with s
 
     """
 
-  with_tool(() => { expect run_example(news) == CommandResult { stdout } })
+  expect_output(example_with(news), stdout)
 }
 
 const started_talk_plan = `
@@ -754,20 +739,19 @@ fn started_talk_json(changes: Str, unusable: Str) -> Text {
   json.pretty(started_talk_plan.replace("CHANGES", changes).replace("UNUSABLE", unusable)) + "\n"
 }
 
-test "in the JSON, a missed talk is empty, and lists nothing under notice" with scenarios {
+test "in the JSON, a missed talk is empty, and lists nothing under notice" {
   input = example_with([
-    ("2027-01-07", "2027-03-15"),
-    (`["EPS Higgs"]`, `["EPS Higgs", "Moriond Higgs"], "notice_days": 1`),
-    (`"service_months": 4`, `"service_months": 4, "notice_days": 0`),
+    as_of("2027-03-15"),
+    retype(`["EPS Higgs"]`, `["EPS Higgs", "Moriond Higgs"]`),
+    notice("Chen Wei", 1),
+    notice("Emi Sato", 0),
   ])
 
   stdout = started_talk_json("[]", "[]")
-  with_tool(() => {
-    expect run_command("--json", input: input) == CommandResult { stdout }
-  })
+  expect_output(input, stdout, "--json")
 }
 
-test "talks that are over are shown as missed, and their members get later ones" with scenarios {
+test "talks that are over are shown as missed, and their members get later ones" {
   stdout = """
     Filled 1 of 4 talks.
 
@@ -784,12 +768,10 @@ test "talks that are over are shown as missed, and their members get later ones"
 
     """
 
-  with_tool(() => {
-    expect run_example([as_of("2027-04-01")]) == CommandResult { stdout }
-  })
+  expect_output(example_with([as_of("2027-04-01")]), stdout)
 }
 
-test "a talk can still be filled on its first day" with scenarios {
+test "a talk can still be filled on its first day" {
   stdout = """
     Filled 2 of 4 talks.
 
@@ -806,23 +788,10 @@ test "a talk can still be filled on its first day" with scenarios {
 
     """
 
-  with_tool(() => {
-    expect run_example([as_of("2027-03-21")]) == CommandResult { stdout }
-  })
+  expect_output(example_with([as_of("2027-03-21")]), stdout)
 }
 
-fn with_invitations(news: [(Text, Text)]) -> List<(Text, Text)> {
-  var changes: List<(Text, Text)> = [
-    invite("Moriond Higgs", "Emi Sato"),
-    invite("Moriond top", "Ada Okafor"),
-    invite("EPS Higgs", "Chen Wei"),
-  ]
-
-  changes.extend(news)
-  changes
-}
-
-test "a talk that started with nobody invited doesn't stop the plan" with scenarios {
+test "a talk that started with nobody invited doesn't stop the plan" {
   news = with_invitations([as_of("2027-09-07")])
   stdout = """
     Filled 3 of 4 talks. Kept 3 of 3 invitations.
@@ -840,11 +809,11 @@ test "a talk that started with nobody invited doesn't stop the plan" with scenar
 
     """
 
-  with_tool(() => { expect run_example(news) == CommandResult { stdout } })
+  expect_output(example_with(news), stdout)
 }
 
-test "nor does one that its invited member declined" with scenarios {
-  news = with_invitations([as_of("2027-03-15"), field("Emi Sato", "declined", `["Moriond Higgs"]`)])
+test "a started talk that its invited member declined doesn't stop the plan" {
+  news = with_invitations([as_of("2027-03-15"), decline("Emi Sato", "Moriond Higgs")])
   stdout = """
     Filled 2 of 4 talks. Kept 2 of 3 invitations.
 
@@ -864,10 +833,10 @@ test "nor does one that its invited member declined" with scenarios {
 
     """
 
-  with_tool(() => { expect run_example(news) == CommandResult { stdout } })
+  expect_output(example_with(news), stdout)
 }
 
-test "a member who wasn't invited to a missed talk is free to be a backup" with scenarios {
+test "a member who wasn't invited to a missed talk is free to be a backup" {
   news = [as_of("2027-03-22"), invite("Moriond Higgs", "Emi Sato"), invite("EPS Higgs", "Chen Wei")]
   stdout = """
     Filled 2 of 4 talks. Kept 2 of 2 invitations.
@@ -885,35 +854,31 @@ test "a member who wasn't invited to a missed talk is free to be a backup" with 
 
     """
 
-  with_tool(() => { expect run_example(news) == CommandResult { stdout } })
+  expect_output(example_with(news), stdout)
 }
 
-test "whoever declined a missed talk may have another, even without its dates" with scenarios {
+test "whoever declined a missed talk may have another, even without its dates" {
   news = [
     as_of("2027-03-15"),
     invite("Moriond Higgs", "Ada Okafor"),
     invite("EPS Higgs", "Chen Wei"),
-    field("Ada Okafor", "declined", `["Moriond Higgs"]`),
+    decline("Ada Okafor", "Moriond Higgs"),
     ada_is_free_from("2027-03-21"),
   ]
 
   changes = `[{"talk": "Moriond Higgs", "was": "Ada Okafor", "now": null, "why": "declined"}, `
     + `{"talk": "Moriond top", "was": null, "now": "Ada Okafor", "why": "new"}]`
   unusable = `[{"member": "Ada Okafor", "talk": "Moriond Higgs", "reason": "declined"}]`
-  with_tool(() => {
-    expect run_example(news, "--json")
-      == CommandResult { stdout: started_talk_json(changes, unusable) }
-  })
+  expect_output(example_with(news), started_talk_json(changes, unusable), "--json")
 }
 
-test "notice is listed only for a talk to come, even for one who has spoken" with scenarios {
-  emi = `"to": "2027-03-31"}]`
+test "notice is listed only for a talk to come, even for one who has spoken" {
   news = with_invitations([
     as_of("2027-03-15"),
     notice("Ada Okafor", 1),
     field("Dana Roth", "nominated_for", `["Moriond Higgs", "EPS Higgs"]`),
     notice("Dana Roth", 120),
-    (emi, emi.replace("03-31", "07-31")),
+    retype("2027-03-31", "2027-07-31"),
     field("Emi Sato", "nominated_for", `["EPS Higgs"]`),
     notice("Emi Sato", 150),
   ])
@@ -939,14 +904,14 @@ test "notice is listed only for a talk to come, even for one who has spoken" wit
 
     """
 
-  with_tool(() => { expect run_example(news) == CommandResult { stdout } })
+  expect_output(example_with(news), stdout)
 }
 
-test "a moved speaker who declines while still invited to their old talk keeps it" with scenarios {
+test "a moved speaker who declines while still invited to their old talk keeps it" {
   news = [
     invite("Moriond Higgs", "Ada Okafor"),
     invite("EPS Higgs", "Chen Wei"),
-    field("Ada Okafor", "declined", `["Moriond top"]`),
+    decline("Ada Okafor", "Moriond top"),
   ]
 
   stdout = """
@@ -965,5 +930,5 @@ test "a moved speaker who declines while still invited to their old talk keeps i
 
     """
 
-  with_tool(() => { expect run_example(news) == CommandResult { stdout } })
+  expect_output(example_with(news), stdout)
 }
