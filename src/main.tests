@@ -30,8 +30,8 @@ test "JSON output has the parts of each score, and null for an empty talk" {
 }
 
 test "a missing file or a wrong option exits with 2" {
-  expect run_tool("x")
-    == CommandResult { exit_code: 2, stderr: "talks: \"x\": no such file or folder\n" }
+  expect run_tool("autumn.json")
+    == CommandResult { exit_code: 2, stderr: "talks: \"autumn.json\": no such file or folder\n" }
   expect run_tool("--wrong").exit_code == 2
 }
 

@@ -222,3 +222,91 @@ test "the JSON lists the changed talks before the nominations" {
   stdout = json.pretty(with_dates(three_eps_talks_plan)) + "\n"
   expect_output(with_dates(three_eps_talks), stdout, "--json")
 }
+
+// Dana's and Emi's invitations have lapsed, and only Ada can take over the tracker talk.
+const chain_of_moves = `
+  {
+    "as_of": "2027-01-07", "topics": ["higgs", "top", "tracker", "trigger"],
+    "institutes": [{"name": "CERN"}, {"name": "DESY"}],
+    "talks": [
+      {"name": "EPS tracker", "topic": "tracker", EPS_DATES, "invited": "Dana Roth"},
+      {"name": "EPS Higgs", "topic": "higgs", EPS_DATES, "invited": "Ada Okafor"},
+      {"name": "EPS top", "topic": "top", EPS_DATES, "invited": "Bruno Keller"},
+      {"name": "EPS trigger", "topic": "trigger", EPS_DATES, "invited": "Emi Sato"}
+    ],
+    "members": [
+      {"name": "Ada Okafor", "institute": "CERN", "stage": "postdoc", ALL_YEAR,
+        "topics": ["tracker", "higgs"]},
+      {"name": "Bruno Keller", "institute": "CERN", "stage": "senior", ALL_YEAR,
+        "topics": ["higgs", "top"]},
+      {"name": "Chen Wei", "institute": "DESY", "stage": "student", ALL_YEAR,
+        "topics": ["top"]},
+      {"name": "Dana Roth", "institute": "DESY", "stage": "senior", ALL_YEAR,
+        "topics": []},
+      {"name": "Emi Sato", "institute": "DESY", "stage": "senior", "available": [],
+        "topics": ["top"]}
+    ]
+  }
+  `
+
+const chain_of_moves_plan = `
+  {
+    "talks": [{
+      "talk": "EPS tracker", EPS_DATES,
+      "speaker": {"name": "Ada Okafor", "institute": "CERN", "points": 200, "score":
+        {"service": 0, "stage": 200, "job_hunting": 0, "nomination": 0, "past_talks": 0}},
+      "backups": []
+    }, {
+      "talk": "EPS Higgs", EPS_DATES,
+      "speaker": {"name": "Bruno Keller", "institute": "CERN", "points": 0, "score":
+        {"service": 0, "stage": 0, "job_hunting": 0, "nomination": 0, "past_talks": 0}},
+      "backups": []
+    }, {
+      "talk": "EPS top", EPS_DATES,
+      "speaker": {"name": "Chen Wei", "institute": "DESY", "points": 150, "score":
+        {"service": 0, "stage": 150, "job_hunting": 0, "nomination": 0, "past_talks": 0}},
+      "backups": []
+    }, {
+      "talk": "EPS trigger", EPS_DATES,
+      "speaker": null, "backups": []
+    }],
+    "institutes": [
+      {"institute": "CERN", "membership": 2, "fair_share": 1.20, "talks": 2, "difference": 0.80},
+      {"institute": "DESY", "membership": 3, "fair_share": 1.80, "talks": 1, "difference": -0.80}
+    ],
+    "changes": [
+      {"talk": "EPS tracker", "was": "Dana Roth", "now": "Ada Okafor", "why": "topic"},
+      {"talk": "EPS Higgs", "was": "Ada Okafor", "now": "Bruno Keller", "why": "moved"},
+      {"talk": "EPS top", "was": "Bruno Keller", "now": "Chen Wei", "why": "moved"},
+      {"talk": "EPS trigger", "was": "Emi Sato", "now": null, "why": "topic and dates"}
+    ],
+    "unusable_nominations": []
+  }
+  `
+
+test "a chain of moves fills one more talk, though it keeps no invitation" {
+  stdout = """
+    Filled 3 of 4 talks. Kept 0 of 4 invitations.
+
+    Talk         Starts      Speaker       Institute  Points  Backups
+    EPS tracker  2027-07-12  Ada Okafor    CERN          200  -
+    EPS Higgs    2027-07-12  Bruno Keller  CERN            0  -
+    EPS top      2027-07-12  Chen Wei      DESY          150  -
+    EPS trigger  2027-07-12  (empty)
+
+    Institute  Members  Fair share  Talks  Difference
+    CERN             2        1.20      2       +0.80
+    DESY             3        1.80      1       -0.80
+
+    Changed talk  Was           Now           Why
+    EPS tracker   Dana Roth     Ada Okafor    topic
+    EPS Higgs     Ada Okafor    Bruno Keller  moved
+    EPS top       Bruno Keller  Chen Wei      moved
+    EPS trigger   Emi Sato      -             topic and dates
+
+    """
+
+  input = with_dates(chain_of_moves)
+  expect_output(input, stdout)
+  expect_output(input, json.pretty(with_dates(chain_of_moves_plan)) + "\n", "--json")
+}

@@ -31,7 +31,7 @@ test "a mistake in the season is named, and nothing is planned" {
 }
 
 test "a member who's listed again with other spacing is refused" {
-  name = each("Ada  Okafor", "Ada\u{a0}Okafor", "Ada Okafor\u{200b}")
+  name = each("Ada  Okafor", "ADA  okafor", "Ada\u{a0}Okafor", "Ada Okafor\u{200b}")
   expect_refusal(example_with([retype("Emi Sato", name)]), "the member \"{name}\" is listed twice")
 }
 
