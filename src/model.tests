@@ -2,9 +2,7 @@
 import time
 import ./planner
 import ./report
-import ./samples {
-  add_declines, add_notice, day, late_season, mid_season, odd_season, random_season,
-}
+import ./samples { Situation, in_situation, odd_season, random_season }
 import ./season { Policy, Season }
 
 fn is_eligible(season: Season, who: Int, what: Int) -> Bool {
@@ -130,33 +128,6 @@ pub fn all_plans(season: Season) -> List<List<Size?>> {
   plans
 }
 
-test "a small season gets the best of all possible plans" {
-  for seed in 0..600 {
-    small = random_season(u64(seed), seed % 6, seed % 9)
-    plans = all_plans(small)
-    speakers = planner.assign(small).speakers
-    expect plans.has(speakers)
-    expect worth(small, speakers) == plans.map(plan => worth(small, plan)).max()
-  }
-}
-
-test "a small season with declines gets the best of all possible plans" {
-  for seed in 0..300 {
-    var small = random_season(u64(seed), seed % 6, seed % 9)
-    add_declines(edit small, u64(seed))
-    plans = all_plans(small)
-    speakers = planner.assign(small).speakers
-    expect plans.has(speakers)
-    expect worth(small, speakers) == plans.map(plan => worth(small, plan)).max()
-  }
-}
-
-test "a small season gets the best plan under any policy" (seed: u64, policy: Policy) {
-  small = odd_season(seed, 3, 6, policy)
-  expect worth(small, planner.assign(small).speakers)
-    == all_plans(small).map(plan => worth(small, plan)).max()
-}
-
 fn expect_best(small: Season) {
   plans = all_plans(small)
   speakers = planner.assign(small).speakers
@@ -164,54 +135,18 @@ fn expect_best(small: Season) {
   expect rank(small, speakers) == plans.map(plan => rank(small, plan)).max()
 }
 
-test "in mid-season, a plan fills the most, then keeps the most, then has the best total" {
-  for seed in 0..1500 {
-    expect_best(mid_season(random_season(u64(seed), seed % 7, seed % 9), u64(seed)))
-  }
-}
-
-test "in mid-season, a small season gets the best plan under any policy" (
-  seed: u64,
-  policy: Policy,
-) {
-  expect_best(mid_season(odd_season(seed, 4, each(3, 6), policy), seed))
-}
-
-test "a small season with notice gets the best of all possible plans" {
-  is_mid_season = each(false, true)
-  for seed in 0..600 {
-    var small = random_season(u64(seed), seed % 7, seed % 9)
-    if is_mid_season { small = mid_season(small, u64(seed)) }
-    add_notice(edit small, u64(seed))
-    expect_best(small)
-  }
-}
-
-test "a small season with no invitations gets the best plan once talks have started" {
-  for seed in 0..300 {
-    expect_best(Season { ..random_season(u64(seed), seed % 7, seed % 9), as_of: day(seed % 8) })
-  }
-}
-
-test "a small season gets the best plan of the rest, whichever talks were missed" {
+test "a small season's plan fills the most, then keeps the most, then has the best total" {
+  situation = each(Situation.all)
   needs_notice = each(false, true)
-  for seed in 0..600 {
-    var small = late_season(random_season(u64(seed), seed % 7, seed % 9), u64(seed))
-    if needs_notice { add_notice(edit small, u64(seed)) }
-    expect_best(small)
+  for seed in 0..1500 {
+    small = random_season(u64(seed), seed % 7, seed % 9)
+    expect_best(in_situation(small, situation, u64(seed), needs_notice))
   }
 }
 
-// The planner panics if its answer fails a check, so this is also a test that it finds the
-// evidence.
-test "a larger season gets a plan under any policy" (seed: u64, policy: Policy) {
-  odd = odd_season(seed, 12, each(10, 40), policy)
-  expect not can_be_improved(odd, planner.assign(odd).speakers)
-}
-
-test "a larger season gets a plan in mid-season too" (seed: u64, policy: Policy) {
-  odd = mid_season(odd_season(seed, 12, each(10, 14, 40), policy), seed)
-  expect not can_be_improved(odd, planner.assign(odd).speakers)
+test "a small season gets the best plan under any policy" (seed: u64, policy: Policy) {
+  small = odd_season(seed, each(3, 4), each(3, 6), policy)
+  expect_best(in_situation(small, each(Situation.fresh, :mid_season), seed))
 }
 
 // Looks, by Bellman-Ford, for a chain of changes that fills as many talks and costs less. Each
@@ -265,28 +200,31 @@ fn can_be_improved(season: Season, speakers: [Size?]) -> Bool {
   true
 }
 
-test "a season of real size can't be improved, even if speakers are scarce" {
-  real = random_season(u64(each(0..5)), 40, each(45, 400))
-  expect not can_be_improved(real, planner.assign(real).speakers)
+// The planner panics if its answer fails a check, so this also tests that it finds the evidence.
+fn expect_no_improvement(season: Season) {
+  expect not can_be_improved(season, planner.assign(season).speakers)
 }
 
-test "nor can one in mid-season" {
-  seed = u64(each(0..5))
-  real = mid_season(random_season(seed, 40, each(45, 400)), seed)
-  expect not can_be_improved(real, planner.assign(real).speakers)
+test "a larger season's first plan can't be improved, under any policy" (
+  seed: u64,
+  policy: Policy,
+) {
+  expect_no_improvement(odd_season(seed, 12, each(10, 40), policy))
 }
 
-test "nor can one in which members need notice" {
-  seed = u64(each(0..5))
-  var real = mid_season(random_season(seed, 40, each(45, 400)), seed)
-  add_notice(edit real, seed)
-  expect not can_be_improved(real, planner.assign(real).speakers)
+test "a larger season's plan in mid-season can't be improved, under any policy" (
+  seed: u64,
+  policy: Policy,
+) {
+  odd = odd_season(seed, 12, each(10, 14, 40), policy)
+  expect_no_improvement(in_situation(odd, :mid_season, seed))
 }
 
-test "nor can one in which talks were missed" {
+test "a real-sized season's plan can't be improved, even if speakers are scarce" {
   seed = u64(each(0..5))
-  real = late_season(random_season(seed, 40, each(45, 400)), seed)
-  expect not can_be_improved(real, planner.assign(real).speakers)
+  real = random_season(seed, 40, each(45, 400))
+  needs_notice = each(false, true)
+  expect_no_improvement(in_situation(real, each(Situation.all), seed, needs_notice))
 }
 
 test "the search for an improvement finds one in just the plans that aren't best" {
@@ -302,13 +240,11 @@ test "the search for an improvement finds one in just the plans that aren't best
 }
 
 test "the backups are the free members who would make the best replacements, in order" {
-  when = each("early", "mid", "late")
+  situation = each(Situation.all)
   needs_notice = each(false, true)
   for seed in 0..200 {
-    var small = random_season(u64(seed), 5, seed % 25)
-    if when == "mid" { small = mid_season(small, u64(seed)) }
-    if when == "late" { small = late_season(small, u64(seed)) }
-    if needs_notice { add_notice(edit small, u64(seed)) }
+    var small =
+      in_situation(random_season(u64(seed), 5, seed % 25), situation, u64(seed), needs_notice)
     small.policy.backups = u16(seed % 4)
     plan = planner.assign(small)
     for talk, backups in plan.backups {
@@ -353,10 +289,7 @@ fn unusable_nominations(season: Season) -> List<(Text, Text, Text)> {
 
 test "the report lists just the nominations that can't be used" (seed: u64) {
   var drawn = random_season(seed, each(2, 12), 30)
-  when = each("early", "mid", "late")
-  if when == "mid" { drawn = mid_season(drawn, seed) }
-  if when == "late" { drawn = late_season(drawn, seed) }
-  if each(false, true) { add_notice(edit drawn, seed) }
+  drawn = in_situation(drawn, each(Situation.all), seed, needs_notice: each(false, true))
   for edit member in drawn.members {
     member.nominated_for = member.nominated_for.reversed() + member.nominated_for
   }

@@ -1,8 +1,8 @@
 import random
 import ./flows
 import ./samples {
-  add_notice, count_the_rest, day, days, invitation, late_season, member, mid_season, odd_season,
-  season_of, talk,
+  Situation, count_the_rest, day, days, in_situation, invitation, member, odd_season, season_of,
+  talk,
 }
 import ./season { Institute, Member, Months, Name, Policy, Talk }
 
@@ -266,11 +266,8 @@ fn with_speakers_invited(take season: Season, plan: Plan) -> Season {
 }
 
 test "a declined talk goes to its first backup, even in a tie, and nobody else moves" (seed: u64) {
-  var before = tied_season(seed, each(8, 25))
-  when = each("early", "mid", "late")
-  if when == "mid" { before = mid_season(before, seed) }
-  if when == "late" { before = late_season(before, seed) }
-  if each(false, true) { add_notice(edit before, seed) }
+  tied = tied_season(seed, each(8, 25))
+  before = in_situation(tied, each(Situation.all), seed, needs_notice: each(false, true))
   plan = assign(before)
   invited = with_speakers_invited(before, plan)
   expect assign(invited) == plan
@@ -293,7 +290,7 @@ test "if a speaker who declines has no backup, another is moved to fill the talk
 }
 
 test "the order of the lists changes nothing in mid-season either" (seed: u64) {
-  ordered = mid_season(tied_season(seed, each(6, 25)), seed)
+  ordered = in_situation(tied_season(seed, each(6, 25)), :mid_season, seed)
   var shuffled = copy ordered, rng = random.new(seed)
   rng.shuffle(edit shuffled.talks)
   rng.shuffle(edit shuffled.members)

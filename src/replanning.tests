@@ -3,9 +3,7 @@ import json
 import random
 import ./planner
 import ./report
-import ./samples {
-  add_invitations, add_notice, invitation, late_season, member, random_season, season_of, talk,
-}
+import ./samples { Situation, in_situation, invitation, member, random_season, season_of, talk }
 import ./season { Name, Season }
 
 const example: [u8] = embed "../examples/season.json"
@@ -68,15 +66,11 @@ test "in a chain of moves, each speaker is asked once the talk that they'd move 
 }
 
 test "nobody whose invitation stands ends up without a talk that they accept" {
-  is_late = each(false, true)
+  (situation, needs_notice) =
+    each((Situation.with_invitations, false), (Situation.late_season, true))
   for seed in 0..300 {
-    var season = random_season(u64(seed), 10, 12), rng = random.new(~u64(seed))
-    if is_late {
-      season = late_season(season, u64(seed))
-      add_notice(edit season, u64(seed))
-    } else {
-      add_invitations(edit season, u64(seed))
-    }
+    var season = in_situation(random_season(u64(seed), 10, 12), situation, u64(seed), needs_notice)
+    var rng = random.new(~u64(seed))
 
     // Each member accepts the talk that they were invited to, and about half of the others.
     before = copy season

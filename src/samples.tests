@@ -85,8 +85,54 @@ fn random_period(edit rng: random.Rng, longest: Int) -> Period {
   days(from, from + rng.below(longest))
 }
 
+// A season under any policy, in which many members tie, and many past talks are recent or to come.
+pub fn odd_season(seed: u64, talk_count: Size, member_count: Size, policy: Policy) -> Season {
+  var odd = random_season(seed, talk_count, member_count), rng = random.new(~seed)
+  odd.policy = policy
+  for edit each_member in odd.members {
+    each_member.service_months = Months.units([0, 0, 1, 120_000][rng.below(4)])
+    each_member.past_talks = List.filled(rng.below(3), day([2_000_000, 0, -1, -400][rng.below(4)]))
+    if rng.below(2) == 0 { each_member.available = [days(0, 365)] }
+  }
+
+  for edit institute in odd.institutes {
+    if rng.below(8) == 0 { institute.membership = u32.max_value() }
+  }
+
+  if has_a_head_count(odd) { count_the_rest(edit odd) }
+  odd
+}
+
+// What has happened to a drawn season since it was first planned.
+pub type Situation =
+  | fresh
+  | with_declines
+  | with_invitations
+  | started_uninvited  // Talks may have started, with nobody invited to any.
+  | mid_season         // There are declines and invitations, and talks may have been given.
+  | late_season        // Talks may have been missed as well.
+
+pub fn in_situation(
+  take season: Season,
+  situation: Situation,
+  seed: u64,
+  needs_notice: Bool = false,
+) -> Season {
+  match situation {
+    :fresh => {}
+    :with_declines => add_declines(edit season, seed)
+    :with_invitations => add_invitations(edit season, seed)
+    :started_uninvited => season.as_of = day(Int(seed % 8))
+    :mid_season => season = mid_season(season, seed)
+    :late_season => season = late_season(season, seed)
+  }
+
+  if needs_notice { add_notice(edit season, seed) }
+  season
+}
+
 // Has each member decline about one talk in five.
-pub fn add_declines(edit season: Season, seed: u64) {
+fn add_declines(edit season: Season, seed: u64) {
   var rng = random.new(seed +% 1)
   for edit each_member in season.members {
     each_member.declined = season.talks.filter(_ => rng.below(5) == 0).map(chosen => chosen.name)
@@ -94,7 +140,7 @@ pub fn add_declines(edit season: Season, seed: u64) {
 }
 
 // Invites different members to most of the talks, usually one who could give it.
-pub fn add_invitations(edit season: Season, seed: u64) {
+fn add_invitations(edit season: Season, seed: u64) {
   var rng = random.new(seed +% 2), free = copy season.members
   rng.shuffle(edit free)
   for edit each_talk in season.talks {
@@ -105,7 +151,7 @@ pub fn add_invitations(edit season: Season, seed: u64) {
 }
 
 // A season with declines and invitations, in which some talks may have been given. None is missed.
-pub fn mid_season(take season: Season, seed: u64) -> Season {
+fn mid_season(take season: Season, seed: u64) -> Season {
   add_declines(edit season, seed)
   add_invitations(edit season, seed)
 
@@ -121,7 +167,7 @@ pub fn mid_season(take season: Season, seed: u64) -> Season {
 
 // A season with declines and invitations, on any of its days. Each talk that has started was given,
 // has nobody invited, or was declined by its invited member, who may lack its topic or dates too.
-pub fn late_season(take season: Season, seed: u64) -> Season {
+fn late_season(take season: Season, seed: u64) -> Season {
   add_declines(edit season, seed)
   add_invitations(edit season, seed)
 
@@ -139,29 +185,11 @@ pub fn late_season(take season: Season, seed: u64) -> Season {
 }
 
 // Has about half of the members need notice, often within a day of what some talk gives them.
-pub fn add_notice(edit season: Season, seed: u64) {
+fn add_notice(edit season: Season, seed: u64) {
   var rng = random.new(seed +% 3)
   for edit each_member in season.members {
     if rng.below(2) == 0 {
       each_member.notice_days = u16([1, 2, 3, 5, 7, 65_535][rng.below(6)])
     }
   }
-}
-
-// A season under any policy, in which many members tie, and many past talks are recent or to come.
-pub fn odd_season(seed: u64, talk_count: Size, member_count: Size, policy: Policy) -> Season {
-  var odd = random_season(seed, talk_count, member_count), rng = random.new(~seed)
-  odd.policy = policy
-  for edit each_member in odd.members {
-    each_member.service_months = Months.units([0, 0, 1, 120_000][rng.below(4)])
-    each_member.past_talks = List.filled(rng.below(3), day([2_000_000, 0, -1, -400][rng.below(4)]))
-    if rng.below(2) == 0 { each_member.available = [days(0, 365)] }
-  }
-
-  for edit institute in odd.institutes {
-    if rng.below(8) == 0 { institute.membership = u32.max_value() }
-  }
-
-  if has_a_head_count(odd) { count_the_rest(edit odd) }
-  odd
 }

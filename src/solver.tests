@@ -1,5 +1,5 @@
 import ./model { all_plans, rank, worth }
-import ./samples { mid_season, random_season }
+import ./samples { in_situation, random_season }
 
 test "prices that pass the check are found for each best plan, and for no other" {
   for seed in 0..40 {
@@ -18,7 +18,7 @@ test "prices that pass the check are found for each best plan, and for no other"
 
 test "in mid-season, both checks pass for each best plan, and not for any other" {
   for seed in 0..60 {
-    small = mid_season(random_season(u64(seed), 3, 6), u64(seed))
+    small = in_situation(random_season(u64(seed), 3, 6), :mid_season, u64(seed))
     pairings = eligible_pairings(small)
     plans = all_plans(small)
     for plan in plans {
