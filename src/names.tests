@@ -11,7 +11,7 @@ test "spacing and invisible characters don't make a new name" {
   expect key(typed) == "ada okafor"
 }
 
-test "nor do case, the style of punctuation or the encoding of a letter" {
+test "case, the style of punctuation and the encoding of a letter don't make a new name" {
   expect key(each("ZOË", "Zoe\u{308}", "Zoe\u{200b}\u{308}", "Ｚｏë")) == key("Zoë")
   expect key(each("Jean\u{2011}Luc O’Neil", "Jean–Luc OʼNeil")) == key("Jean-Luc O'Neil")
   expect key("\u{149}") == key("ʼN")
@@ -77,7 +77,7 @@ test "a space beside punctuation or a sign doesn't make a new name" {
   }
 }
 
-test "nor does one in a script that needs no spaces" {
+test "a space in a script that needs none doesn't make a new name" {
   letters = chars_with(each("Han", "Hiragana", "Katakana", "Hangul")).filter(unicode.is_letter)
   for at in 0..letters.size by 7 {
     expect key("{letters[at]} {letters[at]}") == key("{letters[at]}{letters[at]}")

@@ -1,12 +1,8 @@
-import random
 import ./flows
-import ./samples {
-  Situation, count_the_rest, day, days, in_situation, invitation, member, odd_season, season_of,
-  talk,
-}
+import ./samples { count_the_rest, day, days, invitation, member, odd_season, season_of, talk }
 import ./season { Institute, Member, Months, Name, Policy, Talk }
 
-fn speaker_names(season: Season) -> List<Text> {
+pub fn speaker_names(season: Season) -> List<Text> {
   assign(season).speakers.map(speaker => {
     if speaker is some(index) { season.members[index].name } else { "nobody" }
   })
@@ -15,6 +11,8 @@ fn speaker_names(season: Season) -> List<Text> {
 fn served(name: Name, institute: Name, service_months: Months) -> Member {
   Member { ..member(name, institute), service_months }
 }
+
+// Scores, shares and refusals. Ties are in ties.tests.
 
 test "an empty season has an empty plan" {
   expect assign(season_of([], [])).speakers == []
@@ -163,34 +161,7 @@ test "a strong case wins even from an institute of one" {
   expect speaker_names(small) == ["Bo"]
 }
 
-test "the order of the lists changes nothing, even when everyone ties" (seed: u64) {
-  talks = List.filled_by(4, index => talk("{index}"))
-  members = List.filled_by(each(3, 9), index => member("{index}", "{index % 3}"))
-  ordered = season_of(talks, members)
-
-  var shuffled = copy ordered, rng = random.new(seed)
-  rng.shuffle(edit shuffled.talks)
-  rng.shuffle(edit shuffled.members)
-  rng.shuffle(edit shuffled.institutes)
-
-  before = speaker_names(ordered)
-  for index, name in speaker_names(shuffled) {
-    expect ordered.talks.find(shuffled.talks[index]) is some(original) and before[original] == name
-  }
-}
-
-test "over many seasons, a tie goes to each member about as often" {
-  var tied = season_of([talk("A")], [member("Aaron"), member("Mia"), member("Zhu", "DESY")])
-  tied.institutes[1].membership = 2
-  count_the_rest(edit tied)
-  var wins = Map<Text, Int>()
-  for number in 0..600 {
-    tied.as_of = day(-number)
-    wins.increment(speaker_names(tied)[0])
-  }
-
-  expect wins.size == 3 and wins.all((_, count) => 160 <= count <= 240)
-}
+// Declines and invitations.
 
 test "a member who declines a talk is neither its speaker nor a backup, but may have another" {
   ann = Member { ..served("Ann", "CERN", 12), declined: ["A"], nominated_for: ["A"] }
@@ -246,42 +217,6 @@ test "a kept speaker makes their institute's next talk dearer" {
   expect speaker_names(season_of([invitation("A", "Ann"), talk("B")], members)) == ["Ann", "Cy"]
 }
 
-// Scores differ by whole steps or not at all, so members tie even across institutes.
-fn tied_season(seed: u64, member_count: Size) -> Season {
-  var tied = odd_season(seed, 6, member_count, Policy { student: 200, nomination: 200 })
-  for edit institute in tied.institutes { institute.membership = 100 }
-  for edit each_member in tied.members {
-    each_member = Member { ..each_member, service_months: 0, job_hunting: false, past_talks: [] }
-  }
-
-  tied
-}
-
-fn with_speakers_invited(take season: Season, plan: Plan) -> Season {
-  for at, speaker in plan.speakers {
-    season.talks[at].invited = speaker.map(who => season.members[who].name)
-  }
-
-  season
-}
-
-test "a declined talk goes to its first backup, even in a tie, and nobody else moves" (seed: u64) {
-  tied = tied_season(seed, each(8, 25))
-  before = in_situation(tied, each(Situation.all), seed, needs_notice: each(false, true))
-  plan = assign(before)
-  invited = with_speakers_invited(before, plan)
-  expect assign(invited) == plan
-
-  for at, speaker in plan.speakers {
-    who = speaker else continue
-    backup = plan.backups[at].first() else continue
-    var after = copy invited, expected = copy plan.speakers
-    after.members[who].declined.push(after.talks[at].name)
-    expected[at] = backup
-    expect assign(after).speakers == expected
-  }
-}
-
 test "if a speaker who declines has no backup, another is moved to fill the talk" {
   ann = Member { ..member("Ann", topics: ["top"]), declined: ["B"] }
   members = [ann, member("Bo", topics: ["higgs", "top"]), member("Cy")]
@@ -289,30 +224,7 @@ test "if a speaker who declines has no backup, another is moved to fill the talk
     == ["Cy", "Bo"]
 }
 
-test "the order of the lists changes nothing in mid-season either" (seed: u64) {
-  ordered = in_situation(tied_season(seed, each(6, 25)), :mid_season, seed)
-  var shuffled = copy ordered, rng = random.new(seed)
-  rng.shuffle(edit shuffled.talks)
-  rng.shuffle(edit shuffled.members)
-  rng.shuffle(edit shuffled.institutes)
-
-  before = speaker_names(ordered)
-  for index, name in speaker_names(shuffled) {
-    expect ordered.talks.find(shuffled.talks[index]) is some(original) and before[original] == name
-  }
-}
-
-test "a speaker may be moved on the talk's first day, but not once it has been given" {
-  ann = member("Ann", topics: ["higgs", "top"])
-  later = Talk { ..talk("B", "top"), dates: days(50, 52) }
-  var season = season_of([invitation("A", "Ann"), later], [ann, member("Bo"), member("Cy")])
-  season.as_of = day(10)
-  expect speaker_names(season)[1] == "Ann"
-
-  season.as_of = day(11)
-  plan = assign(season)
-  expect plan.speakers == [0, none] and plan.backups == [[], []]
-}
+// Notice.
 
 test "exactly enough notice will do, and a day less rules out a speaker or a backup" {
   var season = season_of([talk("A")], [served("Ann", "CERN", 12), member("Bo")])
@@ -330,13 +242,6 @@ test "a talk stays empty for want of notice, and the member may have a later one
   expect speaker_names(season_of([talk("A"), later], [ann])) == ["nobody", "Ann"]
 }
 
-test "a talk needs a member with no notice on its first day, and gets nobody after that" {
-  (today, speaker): (Int, Size?) = each((10, 1), (11, none), (2_000_000, none))
-  members = [Member { ..served("Ann", "CERN", 12), notice_days: 1 }, member("Bo")]
-  plan = assign(Season { ..season_of([talk("A")], members), as_of: day(today) })
-  expect plan.speakers == [speaker] and plan.backups == [[]]
-}
-
 test "an invited member keeps their talk as it draws near, and after it has been given" {
   ann = Member { ..member("Ann"), notice_days: each(10, 65_535) }
   var season = season_of([invitation("A", "Ann")], [ann, served("Bo", "CERN", 12)])
@@ -352,19 +257,25 @@ test "an invited member needs their full notice to be moved, even to a talk on t
   expect speaker_names(season) == ["Ann", "nobody"]
 }
 
-// The plans are those that the program gave before it knew of notice.
-test "ties fall as they always did if nobody needs notice, or everyone has enough" {
-  notice_days: u16 = each(0, 10)
-  members = List.filled_by(9, index => Member { ..member("{index}", "{index % 3}"), notice_days })
-  var tied = season_of(List.filled_by(4, index => talk("{index}")), members)
-  first = assign(tied)
-  expect first.speakers == [5, 0, 7, 8] and first.backups == [[2, 1], [3, 6], [1, 4], [2, 1]]
+// Talks that have started.
 
-  tied.talks[0].invited = "0"
-  tied.talks[1].invited = "1"
-  tied.members[1].declined = ["1"]
-  again = assign(tied)
-  expect again.speakers == [0, 7, 5, 8] and again.backups == [[3, 6], [4, 3], [2, 1], [2, 1]]
+test "a speaker may be moved on the talk's first day, but not once it has been given" {
+  ann = member("Ann", topics: ["higgs", "top"])
+  later = Talk { ..talk("B", "top"), dates: days(50, 52) }
+  var season = season_of([invitation("A", "Ann"), later], [ann, member("Bo"), member("Cy")])
+  season.as_of = day(10)
+  expect speaker_names(season)[1] == "Ann"
+
+  season.as_of = day(11)
+  plan = assign(season)
+  expect plan.speakers == [0, none] and plan.backups == [[], []]
+}
+
+test "a talk needs a member with no notice on its first day, and gets nobody after that" {
+  (today, speaker): (Int, Size?) = each((10, 1), (11, none), (2_000_000, none))
+  members = [Member { ..served("Ann", "CERN", 12), notice_days: 1 }, member("Bo")]
+  plan = assign(Season { ..season_of([talk("A")], members), as_of: day(today) })
+  expect plan.speakers == [speaker] and plan.backups == [[]]
 }
 
 test "with no invitations, a talk that's over gets nobody, and leaves its members free" {
@@ -372,19 +283,4 @@ test "with no invitations, a talk that's over gets nobody, and leaves its member
   later = Talk { ..talk("B"), dates: days(50, 52) }
   plan = assign(Season { ..season_of([talk("A"), later], [ann, member("Bo")]), as_of: day(20) })
   expect plan.speakers == [none, 0] and plan.backups == [[], [1]]
-}
-
-// The plans are those that the program gave before talks could be missed.
-test "ties fall as they always did on the last day that no talk has started" {
-  members = List.filled_by(9, index => member("{index}", "{index % 3}"))
-  var tied = season_of(List.filled_by(4, index => talk("{index}")), members)
-  tied.as_of = day(10)
-  first = assign(tied)
-  expect first.speakers == [2, 3, 8, 7] and first.backups == [[5, 6], [6, 0], [5, 6], [4, 1]]
-
-  tied.talks[0].invited = "0"
-  tied.talks[1].invited = "1"
-  tied.members[1].declined = ["1"]
-  again = assign(tied)
-  expect again.speakers == [0, 3, 8, 7] and again.backups == [[2, 5], [2, 5], [2, 5], [4, 1]]
 }

@@ -33,13 +33,13 @@ test "a name can't add a line to a table" {
   expect not tables.contains("\nB")
 }
 
-test "nor can the name of a nominee who's ruled out" {
+test "the name of a nominee who's ruled out can't add a line to a table" {
   nominee = Member { ..member("Ann\nBo  A  dates", topics: []), nominated_for: ["A"] }
   tables = report_on(season_of([talk("A")], [nominee])).tables()
   expect tables.ends_with("topic\n") and not tables.contains("\nBo")
 }
 
-test "nor can the name of a member whose invitation lapsed" {
+test "the name of a member whose invitation lapsed can't add a line to a table" {
   name = "Ann\nB  Bo  -  dates"
   tables = report_on(season_of([invitation("A", name)], [member(name, topics: [])])).tables()
   expect tables.ends_with("topic\n") and not tables.contains("\nB")

@@ -16,7 +16,7 @@ test "a member can't be listed twice, even with another spelling" {
   expect validate(twice) fails :duplicate(:member, _)
 }
 
-test "nor can a talk, a topic or an institute" {
+test "a talk, a topic or an institute can't be listed twice" {
   sound = sound_season()
   expect validate(Season { ..sound, talks: [talk("A"), talk("A")] }) fails :duplicate(:talk, "A")
   expect validate(Season { ..sound, topics: ["higgs", "Higgs"] }) fails :duplicate(:topic, "Higgs")
