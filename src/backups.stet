@@ -1,7 +1,6 @@
 // Ranks the members who could step in if a speaker withdraws.
-import ./eligibility { Eligibility }
+import ./eligibility { Eligibility, is_eligible }
 import ./fairness
-import ./guarantees { may_give }
 import ./lottery
 import ./scoring
 import ./season { Season }
@@ -10,7 +9,9 @@ import ./shares { Share }
 // Each talk's backups are eligible for it, and have no talk of their own.
 pub spec fn are_allowed(season: Season, speakers: [Size?], backups: [List<Size>]) -> Bool {
   backups.size == season.talks.size and every talk, members in backups {
-    every member in members { may_give(season, member, talk) and not speakers.has(member) }
+    every member in members {
+      is_eligible(season, member, talk) and not speakers.has(member)
+    }
   }
 }
 
@@ -39,7 +40,7 @@ spec fn are_best_for(
         > total_with(season, shares, speakers, talk, b)
     )
     and every member in 0..season.members.size {
-      if may_give(season, member, talk) and not speakers.has(member) and not listed.has(member) {
+      if is_eligible(season, member, talk) and not speakers.has(member) and not listed.has(member) {
         listed.size == season.policy.backups and every backup in listed {
           total_with(season, shares, speakers, talk, backup)
             >= total_with(season, shares, speakers, talk, member)
@@ -70,7 +71,7 @@ pub fn choose(season: Season, speakers: [Size?], shares: [Share]) -> List<List<S
   claim are_allowed(season, speakers, result)
   claim are_best(season, shares, speakers, result)
 
-  eligibility = Eligibility(season)
+  rule = Eligibility(season)
   homes = season.institute_of_each_member()
   held = season.talks_of_each_institute(speakers)
   by_lot = lottery.draw(season.members.map(member => member.name), season.as_of).items
@@ -82,7 +83,7 @@ pub fn choose(season: Season, speakers: [Size?], shares: [Share]) -> List<List<S
 
     invariant are_best(season, shares, speakers, backups)
 
-    found = candidates(season, eligibility, speakers, shares, homes, held, free, talk)
+    found = candidates(season, rule, speakers, shares, homes, held, free, talk)
     spec eligible = found
     best = best_few(found, season.policy.backups)
     listed = best.map(candidate => candidate.member)
@@ -112,10 +113,10 @@ pub fn choose(season: Season, speakers: [Size?], shares: [Share]) -> List<List<S
 // `worth` is what the member would add to the total, if the talk were empty.
 type Candidate { member: Size, worth: Int } where worth > Int.min_value()  // It can be negated.
 
-// Those of the `free` members who can give the talk, in the same order.
+// Those of the `free` members who are eligible for the talk, in the same order.
 fn candidates(
   season: Season,
-  eligibility: Eligibility,
+  rule: Eligibility,
   speakers: [Size?],
   shares: [Share],
   homes: [Size],
@@ -127,19 +128,19 @@ fn candidates(
     shares.size == season.institutes.size,
     talk < season.talks.size
   proved require every institute, count in held { count == season.talks_held(speakers, institute) }
-  proved require eligibility.is_of(season)
+  proved require rule.is_of(season)
   proved require free.all_distinct(member => member)
 
   claim result.all_distinct(candidate => candidate.member)
   claim every member in free {
-    if may_give(season, member, talk) {
+    if is_eligible(season, member, talk) {
       any candidate in result { candidate.member == member }
     }
   }
 
   claim every candidate in result {
     free.has(candidate.member)
-      and may_give(season, candidate.member, talk)
+      and is_eligible(season, candidate.member, talk)
       and candidate.worth
         == total_with(season, shares, speakers, talk, candidate.member)
           - total_with(season, shares, speakers, talk, none)
@@ -152,7 +153,7 @@ fn candidates(
       any done in 0..at { free[done] == candidate.member }
     }
 
-    if not eligibility.allows(season, member, talk) { continue }
+    if not rule.is_eligible(season, member, talk) { continue }
     home = homes[member]
     nth = if vacated == home { held[home] } else { held[home] + 1 }
     points =

@@ -4,7 +4,7 @@ import json { Json }
 import time { Date }
 import ./invitations { is_kept }
 import ./nominations { Reason }
-import ./season { Member, Season, Talk, is_eligible }
+import ./season { Member, Season, Talk, can_give }
 
 // `was` is the invited member, and `now` the speaker. Either may be nobody.
 pub data Change { talk: Text, was: Text?, now: Text?, why: Why }
@@ -26,7 +26,7 @@ pub Why is Shown {
 spec fn Why.is_true_of(self, member: Member, talk: Talk, as_of: Date) -> Bool {
   match self {
     :new => false
-    :moved => is_eligible(member, talk)
+    :moved => can_give(member, talk)
     :topic => Reason.topic.is_true_of(member, talk, as_of)
     :dates => Reason.dates.is_true_of(member, talk, as_of)
     :topic_and_dates => Reason.topic_and_dates.is_true_of(member, talk, as_of)

@@ -1,6 +1,22 @@
-// Says who may give which talk, once notice and the started talks are taken into account.
-import ./guarantees { may_give }
-import ./season { Season }
+// Says who is eligible for which talk, and so may be its speaker or a backup.
+//
+// Each part of the rule is a spec function, which claims use, and a method of the same name, which
+// the code uses and which is proved to agree with it.
+import ./season { Season, can_give, needs_more_notice }
+
+// The member can give the talk, and has the notice that they need. A talk that has started is only
+// for its invited member, and whoever gave one is eligible for no other.
+pub spec fn is_eligible(season: Season, member: Int, talk: Int) -> Bool {
+  0 <= member < season.members.size
+    and 0 <= talk < season.talks.size
+    and can_give(season.members[member], season.talks[talk])
+    and not needs_more_notice(season.members[member], season.talks[talk], season.as_of)
+    and if season.talks[talk].has_started(season.as_of) {
+      season.talks[talk].invited == season.members[member].name
+    } else {
+      not season.has_spoken(season.members[member])
+    }
+}
 
 // This is worked out once, since every pairing is asked about.
 pub type Eligibility {
@@ -28,8 +44,8 @@ pub fn Eligibility.new(season: Season) -> Eligibility {
 }
 
 // Every pairing is asked about, so a call here would slow a large plan by about 4%.
-pub inline fn Eligibility.allows(self, season: Season, member: Size, talk: Size) -> Bool {
-  claim if @is_of(season) { result == may_give(season, member, talk) }
+pub inline fn Eligibility.is_eligible(self, season: Season, member: Size, talk: Size) -> Bool {
+  claim if @is_of(season) { result == is_eligible(season, member, talk) }
 
   is_open = if @has_started[talk] {
     season.talks[talk].invites(season.members[member])

@@ -4,8 +4,8 @@
 // The evidence is a price for each talk, member and institute. No pairing may score more than its
 // three prices, which puts a ceiling on every plan's total. A plan that reaches it is the best.
 // Invitations are counted in the same way, with prices of their own.
-import ./eligibility { Eligibility }
-import ./guarantees { filled_count, is_allowed, may_give }
+import ./eligibility { Eligibility, is_eligible }
+import ./guarantees { filled_count, is_allowed }
 import ./invitations { is_kept, keeps_the_most, kept_count }
 import ./scoring
 import ./season { Season }
@@ -120,10 +120,10 @@ fn check_invitations(season: Season, speakers: [Size?], prices: Prices) -> Bool 
     invitations_are_priced(season, speakers, prices, season.talks.size)
   }
 
-  eligibility = Eligibility(season)
+  rule = Eligibility(season)
   for talk_index, talk in season.talks {
     for member_index, member in season.members {
-      if not eligibility.allows(season, member_index, talk_index) { continue }
+      if not rule.is_eligible(season, member_index, talk_index) { continue }
       kept = Int(talk.invites(member))
       price = prices.talks[talk_index] + prices.members[member_index]
       if kept > price or (speakers[talk_index] == member_index and kept < price) { return false }
@@ -170,10 +170,10 @@ fn check_pairings(season: Season, homes: [Size], speakers: [Size?], prices: Pric
     pairings_are_priced(season, homes, speakers, prices, season.talks.size)
   }
 
-  eligibility = Eligibility(season)
+  rule = Eligibility(season)
   for talk_index, talk in season.talks {
     for member_index, member in season.members {
-      if not eligibility.allows(season, member_index, talk_index) { continue }
+      if not rule.is_eligible(season, member_index, talk_index) { continue }
       points = scoring.score(member, talk, season.policy, season.as_of).total()
         + if talk.invites(member) { prices.invitation } else { 0 }
       price = prices.talks[talk_index]
@@ -227,7 +227,7 @@ pub proof fn a_further_talk_is_charged(
   )
 }
 
-// I never go without a talk that I could give, while a colleague with a lower score gives it,
+// I never go without a talk that I'm eligible for, while a colleague with a lower score gives it,
 // unless they were invited to it.
 pub proof fn a_stronger_colleague_is_not_passed_over(
   season: Season,
@@ -237,7 +237,7 @@ pub proof fn a_stronger_colleague_is_not_passed_over(
   me: Size,
 ) {
   require is_allowed(season, speakers), is_best(season, shares, speakers)
-  require may_give(season, me, talk), not speakers.has(me)
+  require is_eligible(season, me, talk), not speakers.has(me)
   require season.is_from(speakers[talk], season.members[me].institute)
   require keeps_the_most(season, speakers), not is_kept(season, speakers[talk], talk)
 

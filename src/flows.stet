@@ -2,7 +2,7 @@
 //
 //     source -> talk -> member -> institute -> sink
 //
-// Every edge carries at most one unit. A talk has an edge to each member who can give it. An
+// Every edge carries at most one unit. A talk has an edge to each member eligible for it. An
 // institute has an edge to the sink for its first talk, another for its second, and so on.
 import graph
 import ./season { Season }

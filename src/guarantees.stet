@@ -3,26 +3,14 @@
 //
 // `speakers` has an item for each of the season's talks: the position of its speaker among the
 // season's members, or none if the talk is empty.
-import ./eligibility { Eligibility }
-import ./season { Season, may_be_asked }
-
-// A talk that has started is only for its invited member, and whoever gave one may give no other.
-pub spec fn may_give(season: Season, member: Int, talk: Int) -> Bool {
-  0 <= member < season.members.size
-    and 0 <= talk < season.talks.size
-    and may_be_asked(season.members[member], season.talks[talk], season.as_of)
-    and if season.talks[talk].has_started(season.as_of) {
-      season.talks[talk].invited == season.members[member].name
-    } else {
-      not season.has_spoken(season.members[member])
-    }
-}
+import ./eligibility { Eligibility, is_eligible }
+import ./season { Season }
 
 // Each talk has one eligible speaker or none, and nobody speaks twice.
 pub spec fn is_allowed(season: Season, speakers: [Size?]) -> Bool {
   speakers.size == season.talks.size and every talk, speaker in speakers {
     if speaker is some(member) {
-      may_give(season, member, talk) and every other in 0..speakers.size {
+      is_eligible(season, member, talk) and every other in 0..speakers.size {
         if speakers[other] == speaker { other == talk }
       }
     }
@@ -34,12 +22,12 @@ pub spec fn filled_count(speakers: [Size?]) -> Int {
 }
 
 // The `contested` talks show that no more can be filled: they include each empty talk, and everyone
-// who could give one of them already gives one of them.
+// who's eligible for one of them already gives one of them.
 pub spec fn is_bottleneck(season: Season, speakers: [Size?], contested: [Bool]) -> Bool {
   contested.size == speakers.size and every talk, speaker in speakers {
     if contested[talk] {
       every member in 0..season.members.size {
-        if may_give(season, member, talk) { gives_one_of(speakers, contested, member) }
+        if is_eligible(season, member, talk) { gives_one_of(speakers, contested, member) }
       }
     } else {
       speaker is not none
@@ -62,14 +50,14 @@ pub fn passes_check(season: Season, speakers: [Size?], contested: [Bool]) -> Boo
 
   if speakers.size != season.talks.size or contested.size != speakers.size { return false }
 
-  eligibility = Eligibility(season)
+  rule = Eligibility(season)
   var talk_of = Map<Int, Size>()
   for talk, speaker in speakers {
     invariant every member, given in talk_of {
       given < talk
         and speakers[given] is some(who)
         and who == member
-        and may_give(season, member, given)
+        and is_eligible(season, member, given)
     }
 
     invariant every done in 0..talk {
@@ -78,7 +66,7 @@ pub fn passes_check(season: Season, speakers: [Size?], contested: [Bool]) -> Boo
 
     if speaker is some(member) {
       if member >= season.members.size or talk_of.has(member) { return false }
-      if not eligibility.allows(season, member, talk) { return false }
+      if not rule.is_eligible(season, member, talk) { return false }
       talk_of[member] = talk
     } else if not contested[talk] {
       return false
@@ -88,7 +76,7 @@ pub fn passes_check(season: Season, speakers: [Size?], contested: [Bool]) -> Boo
   for member in 0..season.members.size {
     invariant every done in 0..member {
       every talk in 0..contested.size {
-        if contested[talk] and may_give(season, done, talk) {
+        if contested[talk] and is_eligible(season, done, talk) {
           gives_one_of(speakers, contested, done)
         }
       }
@@ -96,9 +84,11 @@ pub fn passes_check(season: Season, speakers: [Size?], contested: [Bool]) -> Boo
 
     if talk_of.get(member) is some(given) and contested[given] { continue }
     for talk in 0..contested.size {
-      invariant every done in 0..talk { not (contested[done] and may_give(season, member, done)) }
+      invariant every done in 0..talk {
+        not (contested[done] and is_eligible(season, member, done))
+      }
 
-      if contested[talk] and eligibility.allows(season, member, talk) { return false }
+      if contested[talk] and rule.is_eligible(season, member, talk) { return false }
     }
   }
 

@@ -1,6 +1,6 @@
 // What it means to keep an invitation, and why nobody whose invitation stands is left out.
-import ./guarantees { filled_count, is_allowed, may_give }
-import ./season { Season, is_eligible }
+import ./guarantees { filled_count, is_allowed }
+import ./season { Season, can_give }
 import ./validation
 
 // The speaker is the member who was invited to the talk.
@@ -53,7 +53,7 @@ pub proof fn the_invited_member_speaks(
   }
 
   require keeps_the_most(season, speakers)
-  require is_kept(season, me, talk), is_eligible(season.members[me], season.talks[talk])
+  require is_kept(season, me, talk), can_give(season.members[me], season.talks[talk])
 
   claim speakers.has(me)
 

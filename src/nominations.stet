@@ -3,7 +3,7 @@
 import json { Json }
 import time { Date }
 import ./dates
-import ./season { Member, Season, Talk, has_notice, is_eligible }
+import ./season { Member, Season, Talk, can_give, needs_more_notice }
 
 pub data Unusable { member: Text, talk: Text, reason: Reason }
 
@@ -28,7 +28,7 @@ pub Reason is Shown {
 pub spec fn Reason.is_true_of(self, member: Member, talk: Talk, as_of: Date) -> Bool {
   if member.declined.has(talk.name) { return self is :declined }
   if self is :notice {
-    return is_eligible(member, talk) and not has_notice(member, talk, as_of)
+    return can_give(member, talk) and needs_more_notice(member, talk, as_of)
   }
 
   is_available = every day in talk.dates.from.day_number()..=talk.dates.to.day_number() {
@@ -42,7 +42,8 @@ pub spec fn Reason.is_true_of(self, member: Member, talk: Talk, as_of: Date) -> 
 
 // Notice isn't held against a nominee once the talk has started, since by then nobody has any.
 spec fn is_ruled_out(member: Member, talk: Talk, as_of: Date) -> Bool {
-  not is_eligible(member, talk) or not (talk.has_started(as_of) or has_notice(member, talk, as_of))
+  not can_give(member, talk)
+    or (not talk.has_started(as_of) and needs_more_notice(member, talk, as_of))
 }
 
 pub fn reason_against(member: Member, talk: Talk, as_of: Date) -> Reason? {

@@ -1,10 +1,11 @@
 // `assign` turns a season into a plan, and checks it.
 import ./backups
+import ./eligibility { is_eligible }
 import ./fairness
 import ./guarantees { filled_count, is_allowed }
 import ./invitations
 import ./names
-import ./season { Season, is_eligible, may_be_asked }
+import ./season { Season, can_give, needs_more_notice }
 import ./shares { Share }
 import ./solver
 import ./validation
@@ -104,7 +105,7 @@ pub proof fn no_reshuffle_fills_an_empty_talk(season: Season, reshuffle: List<Si
 pub proof fn a_standing_invitation_gets_me_a_talk(season: Season, talk: Size, me: Size) {
   require talk < season.talks.size, me < season.members.size
   require season.talks[talk].invited == season.members[me].name
-  require is_eligible(season.members[me], season.talks[talk])
+  require can_give(season.members[me], season.talks[talk])
 
   claim if assign(season) returns plan { plan.speakers.has(me) }
 
@@ -147,7 +148,7 @@ pub proof fn a_backup_has_their_full_notice(season: Season, talk: Size, me: Size
   }
 
   if season.talks[talk].invited == season.members[me].name
-      and is_eligible(season.members[me], season.talks[talk]) {
+      and can_give(season.members[me], season.talks[talk]) {
     a_standing_invitation_gets_me_a_talk(season, talk, me)
   }
 }
@@ -163,7 +164,7 @@ pub proof fn i_am_not_newly_asked_for_a_started_talk(season: Season, talk: Size,
     (is_mine or plan.speakers[talk] != me) and not plan.backups[talk].has(me)
   }
 
-  if is_mine and is_eligible(season.members[me], season.talks[talk]) {
+  if is_mine and can_give(season.members[me], season.talks[talk]) {
     a_standing_invitation_gets_me_a_talk(season, talk, me)
   }
 }
@@ -190,7 +191,7 @@ pub proof fn a_given_talk_never_changes_hands(season: Season, talk: Size, me: Si
     validation.names_differ(season)
     a_standing_invitation_gets_me_a_talk(season, talk, me)
     prove every other in 0..season.talks.size {
-      if guarantees.may_give(season, me, other) { other == talk }
+      if is_eligible(season, me, other) { other == talk }
     }
 
     prove if plan.backups[talk].size > 0 { plan.backups[talk][0] == me }
@@ -210,9 +211,7 @@ pub proof fn a_missed_talk_has_nobody(season: Season, talk: Size) {
   }
 
   if assign(season) returns plan {
-    prove if plan.backups[talk].size > 0 {
-      guarantees.may_give(season, plan.backups[talk][0], talk)
-    }
+    prove if plan.backups[talk].size > 0 { is_eligible(season, plan.backups[talk][0], talk) }
   }
 }
 
@@ -223,12 +222,13 @@ pub proof fn declining_leaves_me_free(season: Season, declined: Size, talk: Size
   require season.talks[declined].invited == season.members[me].name
   require season.members[me].declined.has(season.talks[declined].name)
   require season.talks[talk].dates.from.day_number() >= season.as_of.day_number()
-  require may_be_asked(season.members[me], season.talks[talk], season.as_of)
+  require can_give(season.members[me], season.talks[talk])
+  require not needs_more_notice(season.members[me], season.talks[talk], season.as_of)
 
   claim if assign(season) returns plan { plan.speakers[talk] is not none or plan.speakers.has(me) }
 
   if assign(season) returns plan and plan.speakers[talk] is none and not plan.speakers.has(me) {
-    prove guarantees.may_give(season, me, talk)
+    prove is_eligible(season, me, talk)
     prove is_allowed(season, plan.speakers.with_item_at(talk, me))
   }
 }

@@ -7,7 +7,7 @@ import ./names
 import ./nominations { Unusable }
 import ./planner { Plan }
 import ./scoring { Score }
-import ./season { Season, Talk, is_eligible, may_be_asked }
+import ./season { Season, Talk, can_give, needs_more_notice }
 import ./shares { Talks }
 import ./validation
 
@@ -202,7 +202,7 @@ pub proof fn a_started_talk_lists_only_slips(season: Season, plan: Plan, talk: S
   require season.talks[talk].dates.from.day_number() < season.as_of.day_number()
 
   spec is_slip = season.members[me].nominated_for.has(season.talks[talk].name)
-    and not is_eligible(season.members[me], season.talks[talk])
+    and not can_give(season.members[me], season.talks[talk])
 
   claim if describe(season, plan) returns report {
     is_slip == any row in report.unusable_nominations {
@@ -227,14 +227,16 @@ pub proof fn nobody_chosen_is_ruled_out(season: Season) {
     validation.names_differ(season)
     prove every talk, slot in report.talks {
       slot.talk == season.talks[talk].name
-        and slot.names_only_the_eligible(season, season.talks[talk])
+        and slot.names_nobody_ruled_out(season, season.talks[talk])
     }
   }
 }
 
-spec fn Slot.names_only_the_eligible(self, season: Season, talk: Talk) -> Bool {
+spec fn Slot.names_nobody_ruled_out(self, season: Season, talk: Talk) -> Bool {
   every member in season.members {
-    if @names(member.name) { may_be_asked(member, talk, season.as_of) }
+    if @names(member.name) {
+      can_give(member, talk) and not needs_more_notice(member, talk, season.as_of)
+    }
   }
 }
 

@@ -63,8 +63,8 @@ pub data Member {
 }
 
 // The talk is on one of the member's topics, they haven't declined it, and they're available on
-// each of its days.
-pub spec fn is_eligible(member: Member, talk: Talk) -> Bool {
+// each of its days. That's all that an invitation needs to stand, but eligibility.stet asks more.
+pub spec fn can_give(member: Member, talk: Talk) -> Bool {
   member.topics.has(talk.topic)
     and not member.declined.has(talk.name)
     and every day in talk.dates.from.day_number()..=talk.dates.to.day_number() {
@@ -73,7 +73,7 @@ pub spec fn is_eligible(member: Member, talk: Talk) -> Bool {
 }
 
 pub fn Member.can_give(self, talk: Talk) -> Bool {
-  claim result == is_eligible(self, talk)
+  claim result == can_give(self, talk)
 
   @topics.has(talk.topic) and dates.covers(@available, talk.dates) and not @declined.has(talk.name)
 }
@@ -86,24 +86,20 @@ pub fn Talk.has_started(self, as_of: Date) -> Bool {
   time.days_between(as_of, @dates.from) < 0
 }
 
-// The talk starts at least as many days after `as_of` as the member needs, if they need any. Its
-// invited member has been asked already, and doesn't lose the talk as it draws near.
-pub spec fn has_notice(member: Member, talk: Talk, as_of: Date) -> Bool {
-  member.notice_days == 0
-    or talk.invited == member.name
-    or talk.dates.from.day_number() >= as_of.day_number() + member.notice_days
+// The member needs notice, and the talk starts fewer days after `as_of` than that. Its invited
+// member has been asked already, and doesn't lose the talk as it draws near.
+pub spec fn needs_more_notice(member: Member, talk: Talk, as_of: Date) -> Bool {
+  member.notice_days != 0
+    and talk.invited != member.name
+    and talk.dates.from.day_number() < as_of.day_number() + member.notice_days
 }
 
 pub fn Member.needs_more_notice(self, talk: Talk, as_of: Date) -> Bool {
-  claim result == not has_notice(self, talk, as_of)
+  claim result == needs_more_notice(self, talk, as_of)
 
   @notice_days > 0
     and time.days_between(as_of, talk.dates.from) < @notice_days
     and not talk.invites(self)
-}
-
-pub spec fn may_be_asked(member: Member, talk: Talk, as_of: Date) -> Bool {
-  is_eligible(member, talk) and has_notice(member, talk, as_of)
 }
 
 pub fn Season.has_invitations(self) -> Bool { @talks.any(talk => talk.invited is not none) }
@@ -111,7 +107,7 @@ pub fn Season.has_invitations(self) -> Bool { @talks.any(talk => talk.invited is
 // A talk has been given if it has started and its invitation stands.
 pub spec fn Season.has_spoken(self, member: Member) -> Bool {
   any talk in @talks {
-    talk.has_started(@as_of) and talk.invited == member.name and is_eligible(member, talk)
+    talk.has_started(@as_of) and talk.invited == member.name and can_give(member, talk)
   }
 }
 

@@ -7,6 +7,6 @@ test "a member needs the topic and all of the days" {
   expect not Member { ..ann, available: [days(0, 11)] }.can_give(talk("A"))
 }
 
-test "a nomination doesn't make anyone eligible" {
+test "a nomination doesn't make up for the topic" {
   expect not Member { ..member("Ann"), nominated_for: ["A"] }.can_give(talk("A", "top"))
 }

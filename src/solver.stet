@@ -228,10 +228,10 @@ fn lowest_distances(node_count: Size, changes: [Change]) -> List<Int> {
 
 fn eligible_pairings(season: Season) -> List<Pairing> {
   var pairings = List<Pairing>()
-  eligibility = Eligibility(season)
+  rule = Eligibility(season)
   for talk_index, talk in season.talks {
     for member_index, member in season.members {
-      if not eligibility.allows(season, member_index, talk_index) { continue }
+      if not rule.is_eligible(season, member_index, talk_index) { continue }
       points = scoring.score(member, talk, season.policy, season.as_of).total()
       is_invited = talk.invites(member)
       pairings.push(Pairing { talk: talk_index, member: member_index, points, is_invited })

@@ -1,6 +1,6 @@
 // Finds the slips in a season that would otherwise change the plan without anyone noticing.
 import ./names
-import ./season { Institute, Member, Name, Season, Talk, is_eligible }
+import ./season { Institute, Member, Name, Season, Talk, can_give }
 
 pub type Kind = topic | institute | talk | member
 
@@ -78,9 +78,7 @@ spec fn started_talks_are_settled(season: Season) -> Bool {
   every talk in season.talks {
     if talk.has_started(season.as_of) {
       every member in season.members {
-        if talk.invited == member.name {
-          is_eligible(member, talk) or member.declined.has(talk.name)
-        }
+        if talk.invited == member.name { can_give(member, talk) or member.declined.has(talk.name) }
       }
     }
   }

@@ -68,7 +68,7 @@ spec fn pairing_is_priced(
   member: Size,
   talk: Int,
 ) -> Bool {
-  if may_give(season, member, talk) {
+  if is_eligible(season, member, talk) {
     worth_of(season, prices, member, talk) <= price_of(homes, prices, member, talk)
       and if 0 <= talk < speakers.size and speakers[talk] == member {
         worth_of(season, prices, member, talk) == price_of(homes, prices, member, talk)
@@ -319,7 +319,7 @@ spec fn invitation_is_priced(
   member: Size,
   talk: Int,
 ) -> Bool {
-  if may_give(season, member, talk) {
+  if is_eligible(season, member, talk) {
     Int(is_kept(season, member, talk)) <= price_of([], prices, member, talk)
       and if 0 <= talk < speakers.size and speakers[talk] == member {
         Int(is_kept(season, member, talk)) == price_of([], prices, member, talk)
