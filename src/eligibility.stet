@@ -5,7 +5,7 @@
 import ./season { Season, can_give, needs_more_notice }
 
 // The member can give the talk, and has the notice that they need. A talk that has started is only
-// for its invited member, and whoever gave one is eligible for no other.
+// for its invited member, and whoever gave one (see started_talks.stet) is eligible for no other.
 pub spec fn is_eligible(season: Season, member: Int, talk: Int) -> Bool {
   0 <= member < season.members.size
     and 0 <= talk < season.talks.size
@@ -34,12 +34,11 @@ pub spec fn Eligibility.is_of(self, season: Season) -> Bool {
 pub fn Eligibility.new(season: Season) -> Eligibility {
   claim result.is_of(season)
 
-  started = season.talks.filter(talk => talk.has_started(season.as_of))
+  given = season.talks.filter(talk => talk.status_in(season) is :given)
+  their_speakers = Set.of(given.filter_map(talk => talk.invited))
   Eligibility {
     has_started: season.talks.map(talk => talk.has_started(season.as_of)),
-    has_spoken: season.members.map(member => {
-      started.any(talk => talk.invites(member) and member.can_give(talk))
-    }),
+    has_spoken: season.members.map(member => their_speakers.has(member.name)),
   }
 }
 

@@ -7,7 +7,7 @@ import ./names
 import ./nominations { Unusable }
 import ./planner { Plan }
 import ./scoring { Score }
-import ./season { Season, Talk, can_give, needs_more_notice }
+import ./season { Season, Talk, can_give, is_shown_as_missed, needs_more_notice, status_in }
 import ./shares { Talks }
 import ./validation
 
@@ -141,7 +141,7 @@ fn slot_of(season: Season, talk: Talk, speaker: Size?, backups: [Size]) -> Slot 
     dates: talk.dates,
     speaker: speaker.map(member => choice(season, member, talk)),
     backups: backups.map(member => choice(season, member, talk)),
-    is_missed: speaker is none and talk.has_started(season.as_of),
+    is_missed: is_shown_as_missed(talk, speaker, season.as_of),
   }
 }
 
@@ -178,6 +178,20 @@ pub proof fn the_report_keeps_the_rules(season: Season) {
   if planner.assign(season) returns plan and describe(season, plan) returns report {
     validation.names_differ(season)
     prove report.names_the_plan(season, plan)
+  }
+}
+
+// The committee is told that a talk was missed exactly when it was.
+pub proof fn just_the_missed_talks_are_shown_so(season: Season, talk: Size) {
+  require talk < season.talks.size
+
+  claim if planner.assign(season) returns plan and describe(season, plan) returns report {
+    report.talks[talk].is_missed == (status_in(season.talks[talk], season) is :missed)
+  }
+
+  if season.members.find_where(member => season.talks[talk].invites(member)) is some(me)
+      and status_in(season.talks[talk], season) is :given {
+    planner.a_given_talk_never_changes_hands(season, talk, me)
   }
 }
 

@@ -4,6 +4,8 @@ import time { Date }
 import ./dates { Period }
 import ./names
 
+part started_talks
+
 pub type Name = Text where not names.is_blank(it), "can't be blank"
 
 // No career is longer than a century.
@@ -80,12 +82,6 @@ pub fn Member.can_give(self, talk: Talk) -> Bool {
 
 pub fn Talk.invites(self, member: Member) -> Bool { @invited == member.name }
 
-pub fn Talk.has_started(self, as_of: Date) -> Bool {
-  claim result == (@dates.from.day_number() < as_of.day_number())
-
-  time.days_between(as_of, @dates.from) < 0
-}
-
 // The member needs notice, and the talk starts fewer days after `as_of` than that. Its invited
 // member has been asked already, and doesn't lose the talk as it draws near.
 pub spec fn needs_more_notice(member: Member, talk: Talk, as_of: Date) -> Bool {
@@ -103,13 +99,6 @@ pub fn Member.needs_more_notice(self, talk: Talk, as_of: Date) -> Bool {
 }
 
 pub fn Season.has_invitations(self) -> Bool { @talks.any(talk => talk.invited is not none) }
-
-// A talk has been given if it has started and its invitation stands.
-pub spec fn Season.has_spoken(self, member: Member) -> Bool {
-  any talk in @talks {
-    talk.has_started(@as_of) and talk.invited == member.name and can_give(member, talk)
-  }
-}
 
 internal fn Season.listed_members(self, institute: Institute) -> Int {
   @members.count(member => member.institute == institute.name)

@@ -1,6 +1,6 @@
 // Finds the slips in a season that would otherwise change the plan without anyone noticing.
 import ./names
-import ./season { Institute, Member, Name, Season, Talk, can_give }
+import ./season { Institute, Member, Name, Season, Talk, status_in }
 
 pub type Kind = topic | institute | talk | member
 
@@ -10,6 +10,9 @@ pub type Mistake =
   | membership_too_small(institute: Text, listed: Int)
   | membership_missing(institute: Text, given_by: Text)
   | invited_twice(member: Text, first: Text, second: Text)
+  // The talk has started, and its invited member lacks its topic or dates but hasn't declined it.
+  // Despite the name, a talk that just has no speaker is missed, and isn't a mistake. Callers rely
+  // on this name and its message, so they stay.
   | started_without_speaker(talk: Text)
 
 pub Mistake is Shown {
@@ -75,13 +78,7 @@ pub spec fn invites_nobody_twice(talks: [Talk]) -> Bool {
 }
 
 spec fn started_talks_are_settled(season: Season) -> Bool {
-  every talk in season.talks {
-    if talk.has_started(season.as_of) {
-      every member in season.members {
-        if talk.invited == member.name { can_give(member, talk) or member.declined.has(talk.name) }
-      }
-    }
-  }
+  every talk in season.talks { status_in(talk, season) is not :in_doubt }
 }
 
 pub proof fn names_differ(season: Season) {
@@ -147,18 +144,11 @@ fn check_invited_once(talks: [Talk]) {
   }
 }
 
-// An invited member who lacks the topic or dates, but hasn't declined, may have spoken all the
-// same, and could get a second talk if this one counted as missed.
 fn check_started_talks(season: Season) {
   claim succeeds == started_talks_are_settled(season)
 
   for talk in season.talks {
-    if not talk.has_started(season.as_of) { continue }
-    is_in_doubt = season.members.any(member => {
-      talk.invites(member) and not member.can_give(talk) and not member.declined.has(talk.name)
-    })
-
-    if is_in_doubt { fail Mistake.started_without_speaker(talk.name) }
+    if talk.status_in(season) is :in_doubt { fail Mistake.started_without_speaker(talk.name) }
   }
 }
 
