@@ -27,7 +27,28 @@ pub data Limits {
   members: List<Bool>,   // Whether each has to speak.
 }
 
-// The talks are the first nodes, and the pairings and then the seats are the first edges.
+// Numbers the nodes. The talks come first, so a talk's node is its position in the season.
+pub type Nodes {
+  first_member: Size,
+  first_institute: Size,
+  pub readonly source: Size,
+  pub readonly sink: Size,
+}
+
+pub fn Nodes.new(season: Season) -> Nodes {
+  first_member = season.talks.size
+  first_institute = first_member + season.members.size
+  source = first_institute + season.institutes.size
+  Nodes { first_member, first_institute, source, sink: source + 1 }
+}
+
+pub fn Nodes.member(self, position: Size) -> Int { @first_member + position }
+
+pub fn Nodes.institute(self, position: Size) -> Int { @first_institute + position }
+
+pub fn Nodes.count(self) -> Int { @sink + 1 }
+
+// The pairings and then the seats are the first edges.
 pub type Network {
   talk_count: Size,
   pairings: [Pairing],
@@ -39,61 +60,90 @@ pub type Network {
 }
 
 // The season has to be valid.
-pub fn Network.new(season: Season, pairings: [Pairing], limits: Limits? = none) -> Network {
+pub fn Network.new(season: Season, pairings: [Pairing]) -> Network {
   from pairings
 
-  homes = season.institute_of_each_member()
+  nodes = Nodes(season)
   seats = possible_seats(season)
 
-  first_member = season.talks.size
-  first_institute = first_member + season.members.size
-  var source = first_institute + season.institutes.size, sink = source + 1
-
-  var edges = List<(Int, Int)>()
-  for pairing in pairings { edges.push((pairing.talk, first_member + pairing.member)) }
-  for seat in seats { edges.push((first_institute + seat.institute, sink)) }
-  first_talk_edge = edges.size
-  for talk in 0..season.talks.size { edges.push((source, talk)) }
-  first_member_edge = edges.size
-  for member, home in homes { edges.push((first_member + member, first_institute + home)) }
-  var capacities = List.filled(edges.size, u32(1))
-
-  // The flow library can't require an edge to be used. So the required talks and members are joined
-  // straight to a new source and sink, and the old ones get only the rest of the flow.
-  if limits is some(only) {
-    new_source = sink + 1
-    new_sink = sink + 2
-    for edge, is_usable in only.pairings { capacities[edge] = u32(is_usable) }
-    for talk, is_required in only.talks {
-      if is_required { edges[first_talk_edge + talk] = (new_source, talk) }
-    }
-
-    var taken = List.filled(season.institutes.size, 0)
-    for member, is_required in only.members {
-      if not is_required { continue }
-      edges[first_member_edge + member] = (first_member + member, new_sink)
-      taken[homes[member]] += 1
-    }
-
-    // Those members bypass their institutes, but still take the first seats.
-    for at, seat in seats {
-      capacities[pairings.size + at] = u32(seat.nth > taken[seat.institute])
-    }
-
-    edges.push((new_source, source))
-    capacities.push(u32(only.filled - only.talks.count(is_required => is_required)))
-    edges.push((sink, new_sink))
-    capacities.push(u32(only.filled - taken.sum()))
-    source = new_source
-    sink = new_sink
+  var edges = Edges {}
+  for pairing in pairings { edges.add(pairing.talk, nodes.member(pairing.member)) }
+  for seat in seats { edges.add(nodes.institute(seat.institute), nodes.sink) }
+  for talk in 0..season.talks.size { edges.add(nodes.source, talk) }
+  for member, home in season.institute_of_each_member() {
+    edges.add(nodes.member(member), nodes.institute(home))
   }
+
+  edges.into_network(season, pairings, seats, nodes.source, nodes.sink)
+}
+
+// The network of just the plans within the limits. The flow library can't require an edge to be
+// used. So the required talks and members are joined straight to an outer source and sink, and the
+// usual ones get only the rest of the flow.
+pub fn Network.within(season: Season, pairings: [Pairing], limits: Limits) -> Network {
+  from pairings
+
+  nodes = Nodes(season)
+  outer_source = nodes.count()
+  outer_sink = outer_source + 1
+  seats = possible_seats(season)
+  homes = season.institute_of_each_member()
+
+  // The required members bypass their institutes, but still take the first seats.
+  var taken = List.filled(season.institutes.size, 0)
+  for member, is_required in limits.members {
+    if is_required { taken[homes[member]] += 1 }
+  }
+
+  var edges = Edges {}
+  for at, pairing in pairings {
+    edges.add(pairing.talk, nodes.member(pairing.member), u32(limits.pairings[at]))
+  }
+
+  for seat in seats {
+    edges.add(nodes.institute(seat.institute), nodes.sink, u32(seat.nth > taken[seat.institute]))
+  }
+
+  for talk, is_required in limits.talks {
+    edges.add(if is_required { outer_source } else { nodes.source }, talk)
+  }
+
+  for member, is_required in limits.members {
+    next = if is_required { outer_sink } else { nodes.institute(homes[member]) }
+    edges.add(nodes.member(member), next)
+  }
+
+  required_talks = limits.talks.count(is_required => is_required)
+  edges.add(outer_source, nodes.source, u32(limits.filled - required_talks))
+  edges.add(nodes.sink, outer_sink, u32(limits.filled - taken.sum()))
+  edges.into_network(season, pairings, seats, outer_source, outer_sink)
+}
+
+// Their order decides which of two equally cheap flows is found, so changing it changes plans.
+type Edges { ends: List<(Int, Int)> = [], capacities: List<u32> = [] }
+
+fn Edges.add(edit self, from: Int, to: Int, capacity: u32 = 1) {
+  @ends.push((from, to))
+  @capacities.push(capacity)
+}
+
+// The sink has to be the last node.
+fn Edges.into_network(
+  take self,
+  season: Season,
+  pairings: [Pairing],
+  take seats: List<Seat>,
+  source: Size,
+  sink: Size,
+) -> Network {
+  from pairings
 
   Network {
     talk_count: season.talks.size,
     pairings,
     seats,
-    edges: graph.Network.from_edges(sink + 1, edges) else fail TooLarge {},
-    capacities,
+    edges: graph.Network.from_edges(sink + 1, @ends) else fail TooLarge {},
+    capacities: @capacities,
     source,
     sink,
   }

@@ -149,8 +149,8 @@ test "a small season gets the best plan under any policy" (seed: u64, policy: Po
   expect_best(in_situation(small, each(Situation.fresh, :mid_season), seed))
 }
 
-// Looks, by Bellman-Ford, for a chain of changes that fills as many talks and costs less. Each
-// change is an edge from one node to another, with its cost. An invitation is worth more than all
+// Looks, by Bellman-Ford, for a chain of steps that fills as many talks and costs less. Each
+// step is an edge from one node to another, with its cost. An invitation is worth more than all
 // the points of a test's season.
 fn can_be_improved(season: Season, speakers: [Size?]) -> Bool {
   first_member = season.talks.size
@@ -159,16 +159,16 @@ fn can_be_improved(season: Season, speakers: [Size?]) -> Bool {
   sink = source + 1
   filled = speakers.count(speaker => speaker is not none)
 
-  var changes = List<(Int, Int, Int)>()
+  var edges = List<(Int, Int, Int)>()
   for talk, speaker in speakers {
-    changes.push(if speaker is none { (source, talk, 0) } else { (talk, source, 0) })
+    edges.push(if speaker is none { (source, talk, 0) } else { (talk, source, 0) })
     for member in 0..season.members.size {
       is_invited = season.talks[talk].invited == season.members[member].name
       bonus = if is_invited { 1_000_000_000_000 } else { 0 }
       if speaker == member {
-        changes.push((first_member + member, talk, points(season, member, talk) + bonus))
+        edges.push((first_member + member, talk, points(season, member, talk) + bonus))
       } else if is_eligible(season, member, talk) {
-        changes.push((talk, first_member + member, -points(season, member, talk) - bonus))
+        edges.push((talk, first_member + member, -points(season, member, talk) - bonus))
       }
     }
   }
@@ -180,20 +180,20 @@ fn can_be_improved(season: Season, speakers: [Size?]) -> Bool {
       if member.institute != institute.name { continue }
       if speakers.has(who) {
         held += 1
-        changes.push((node, first_member + who, 0))
+        edges.push((node, first_member + who, 0))
       } else {
-        changes.push((first_member + who, node, 0))
+        edges.push((first_member + who, node, 0))
       }
     }
 
-    changes.push((node, sink, institute_cost(season, institute.name, held + 1, filled)))
-    changes.push((sink, node, -institute_cost(season, institute.name, held, filled)))
+    edges.push((node, sink, institute_cost(season, institute.name, held + 1, filled)))
+    edges.push((sink, node, -institute_cost(season, institute.name, held, filled)))
   }
 
   var distances = List.filled(sink + 1, 0)
   for _ in 0..=sink {
     before = copy distances
-    for (from, to, cost) in changes { distances[to] = min(distances[to], distances[from] + cost) }
+    for (from, to, cost) in edges { distances[to] = min(distances[to], distances[from] + cost) }
     if distances == before { return false }
   }
 

@@ -7,7 +7,7 @@
 // well.
 import ./eligibility { Eligibility }
 import ./fairness { Prices }
-import ./flows { Limits, Network, Pairing, Seat }
+import ./flows { Limits, Network, Nodes, Pairing, Seat }
 import ./lottery { Draw }
 import ./scoring
 import ./season { Season }
@@ -63,7 +63,7 @@ fn solve_in_order(season: Season) -> Solution {
   if season.has_invitations() {
     keeping = network.cheapest(pairing => -Int(pairing.is_invited), _ => 0)
     prices = find_kept_prices(season, pairings, keeping)
-    network = Network(season, pairings, limits_of(prices, pairings, filled))
+    network = Network.within(season, pairings, limits_of(prices, pairings, filled))
     kept_prices = prices
   }
 
@@ -147,7 +147,7 @@ fn widest_gap(season: Season, pairings: [Pairing]) -> Int {
 }
 
 // The flow library doesn't return prices, so they're read from each node's distance in the network
-// of changes that could be made to the plan. If the plan isn't the best, no prices pass the check.
+// of steps by which the plan could be altered. If it isn't the best, no prices pass the check.
 fn read_prices(
   season: Season,
   pairings: [Pairing],
@@ -157,63 +157,63 @@ fn read_prices(
   seat_cost: fn(Seat) -> Int,
 ) -> Prices {
   homes = season.institute_of_each_member()
-  first_member = season.talks.size
-  first_institute = first_member + season.members.size
-  source = first_institute + season.institutes.size
-  sink = source + 1
+  nodes = Nodes(season)
+  (source, sink) = (nodes.source, nodes.sink)
 
-  var changes = List<Change>(), is_speaking = List.filled(season.members.size, false)
+  var edges = List<Edge>(), is_speaking = List.filled(season.members.size, false)
   for talk, speaker in speakers {
-    changes.push(if speaker is none { (source, talk, 0) } else { (talk, source, 0) })
+    edges.push(if speaker is none { (source, talk, 0) } else { (talk, source, 0) })
   }
 
   for pairing in pairings {
-    node = first_member + pairing.member
+    node = nodes.member(pairing.member)
     worth = points(pairing) + if pairing.is_invited { invitation } else { 0 }
-    changes.push((pairing.talk, node, -worth))
+    edges.push((pairing.talk, node, -worth))
     if speakers[pairing.talk] == pairing.member {
-      changes.push((node, pairing.talk, worth))
+      edges.push((node, pairing.talk, worth))
       is_speaking[pairing.member] = true
     }
   }
 
   for member, home in homes {
-    node = first_member + member
-    institute = first_institute + home
-    changes.push(if is_speaking[member] { (institute, node, 0) } else { (node, institute, 0) })
+    node = nodes.member(member)
+    institute = nodes.institute(home)
+    edges.push(if is_speaking[member] { (institute, node, 0) } else { (node, institute, 0) })
   }
 
   for institute, held in season.talks_of_each_institute(speakers) {
-    node = first_institute + institute
-    changes.push((node, sink, seat_cost(Seat { institute, nth: held + 1 })))
+    node = nodes.institute(institute)
+    edges.push((node, sink, seat_cost(Seat { institute, nth: held + 1 })))
     if held > 0 {
-      changes.push((sink, node, -seat_cost(Seat { institute, nth: held })))
+      edges.push((sink, node, -seat_cost(Seat { institute, nth: held })))
     }
   }
 
-  distances = lowest_distances(sink + 1, changes)
+  distances = lowest_distances(nodes.count(), edges)
   Prices {
-    talks: distances[..first_member].map(
+    talks: distances[..season.talks.size].map(
       distance => max(distance, distances[source]) - distances[sink]
     ),
     members: List.filled_by(homes.size, member => {
-      max(distances[first_institute + homes[member]] - distances[first_member + member], 0)
+      max(distances[nodes.institute(homes[member])] - distances[nodes.member(member)], 0)
     }),
-    institutes: distances[first_institute..source].map(distance => distances[sink] - distance),
+    institutes: List.filled_by(season.institutes.size, institute => {
+      distances[sink] - distances[nodes.institute(institute)]
+    }),
     empty_talk: distances[source] - distances[sink],
     invitation,
   }
 }
 
-// An edge from one node to another, and its cost.
-type Change = (Int, Int, Int)
+// The node that it leaves, the one that it enters, and its cost.
+type Edge = (Int, Int, Int)
 
 // Bellman-Ford, from all nodes at once. The graph library's version only takes costs of 32 bits.
-fn lowest_distances(node_count: Size, changes: [Change]) -> List<Int> {
+fn lowest_distances(node_count: Size, edges: [Edge]) -> List<Int> {
   var distances = List.filled(node_count, 0)
   for _ in 0..node_count {
     var is_settled = true
-    for (from, to, cost) in changes {
+    for (from, to, cost) in edges {
       if distances[from] + cost < distances[to] {
         distances[to] = distances[from] + cost
         is_settled = false
