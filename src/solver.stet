@@ -59,24 +59,26 @@ fn solve_in_order(season: Season) -> Solution {
   (filled, contested) = network.most_filled()
   divided = shares.divide(season, filled)
 
-  var kept_prices: Prices? = none
-  if season.has_invitations() {
-    keeping = network.cheapest(pairing => -Int(pairing.is_invited), _ => 0)
-    prices = find_kept_prices(season, pairings, keeping)
-    network = Network.within(season, pairings, limits_of(prices, pairings, filled))
-    kept_prices = prices
+  if not season.has_invitations() {
+    speakers = best_total(season, network, divided)
+    prices = find_prices(season, pairings, divided, speakers, invitation: 0)
+    return Solution { speakers, contested, kept_prices: none, prices }
   }
 
-  step = season.policy.institute_step
-  var speakers = network.cheapest(
-    pairing => -pairing.points,
-    seat => divided[seat.institute].cost(seat.nth, step),
-  )
+  keeping = network.cheapest(pairing => -Int(pairing.is_invited), _ => 0)
+  kept_prices = find_kept_prices(season, pairings, keeping)
+  network = Network.within(season, pairings, limits_of(kept_prices, pairings, filled))
 
-  if season.has_invitations() { settle_ties(season, pairings, divided, edit speakers) }
-
-  prices = find_prices(season, pairings, divided, speakers)
+  var speakers = best_total(season, network, divided)
+  settle_ties(season, pairings, divided, edit speakers)
+  prices = find_prices(season, pairings, divided, speakers, widest_gap(season, pairings))
   Solution { speakers, contested, kept_prices, prices }
+}
+
+// Returns the speakers of the network's fullest plan that has the highest total.
+fn best_total(season: Season, network: Network, divided: [Share]) -> List<Size?> {
+  step = season.policy.institute_step
+  network.cheapest(pairing => -pairing.points, seat => divided[seat.institute].cost(seat.nth, step))
 }
 
 // Backups who tie are listed by lot, but the flow may take any of them. So that a declined talk
@@ -125,13 +127,20 @@ fn find_kept_prices(season: Season, pairings: [Pairing], speakers: [Size?]) -> P
   read_prices(season, pairings, speakers, 1, _ => 0, _ => 0)
 }
 
-fn find_prices(season: Season, pairings: [Pairing], divided: [Share], speakers: [Size?]) -> Prices {
+// `invitation` is what a kept one is worth. It has to outweigh any gain in points.
+fn find_prices(
+  season: Season,
+  pairings: [Pairing],
+  divided: [Share],
+  speakers: [Size?],
+  invitation: Int,
+) -> Prices {
   step = season.policy.institute_step
   read_prices(
     season,
     pairings,
     speakers,
-    if season.has_invitations() { widest_gap(season, pairings) } else { 0 },
+    invitation,
     pairing => pairing.points,
     seat => divided[seat.institute].cost(seat.nth, step),
   )

@@ -9,7 +9,7 @@ test "prices that pass the check are found for each best plan, and for no other"
       (filled, total) = worth(small, plan)
       rivals = plans.map(rival => worth(small, rival)).filter(rival => rival.0 == filled)
       divided = shares.divide(small, filled)
-      prices = find_prices(small, eligible_pairings(small), divided, plan)
+      prices = find_prices(small, eligible_pairings(small), divided, plan, invitation: 0)
       expect fairness.passes_check(small, divided, plan, prices)
         == rivals.all(rival => rival.1 <= total)
     }
@@ -29,7 +29,7 @@ test "in mid-season, both checks pass for each best plan, and not for any other"
       if not keeps_most { continue }
 
       divided = shares.divide(small, filled)
-      prices = find_prices(small, pairings, divided, plan)
+      prices = find_prices(small, pairings, divided, plan, widest_gap(small, pairings))
       expect fairness.passes_check(small, divided, plan, prices)
         == rivals.all(rival => rival.1 < kept or rival.2 <= total)
     }
