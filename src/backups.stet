@@ -1,7 +1,7 @@
 // Ranks the members who could step in if a speaker withdraws.
 import ./eligibility { Eligibility, is_eligible }
-import ./fairness
 import ./lottery
+import ./replacements { Tally, total_with }
 import ./scoring
 import ./season { Season }
 import ./shares { Share }
@@ -49,20 +49,6 @@ spec fn are_best_for(
     }
 }
 
-// The plan's total if this member gave the talk instead, and nothing else changed.
-pub spec fn total_with(
-  season: Season,
-  shares: [Share],
-  speakers: [Size?],
-  talk: Int,
-  member: Size?,
-) -> Int {
-  opaque
-
-  if not (0 <= talk < speakers.size) { return 0 }
-  fairness.total(season, shares, speakers.with_item_at(talk, member))
-}
-
 // Returns each talk's backups, best first. The best is the one who would leave the highest total if
 // they replaced the speaker, and nothing else changed. The season has to be valid.
 pub fn choose(season: Season, speakers: [Size?], shares: [Share]) -> List<List<Size>> {
@@ -72,8 +58,7 @@ pub fn choose(season: Season, speakers: [Size?], shares: [Share]) -> List<List<S
   claim are_best(season, shares, speakers, result)
 
   rule = Eligibility(season)
-  homes = season.institute_of_each_member()
-  held = season.talks_of_each_institute(speakers)
+  tally = Tally(season, speakers)
   by_lot = lottery.draw(season.members.map(member => member.name), season.as_of).items
   free = by_lot.filter(member => not speakers.has(member))
 
@@ -83,7 +68,7 @@ pub fn choose(season: Season, speakers: [Size?], shares: [Share]) -> List<List<S
 
     invariant are_best(season, shares, speakers, backups)
 
-    found = candidates(season, rule, speakers, shares, homes, held, free, talk)
+    found = candidates(season, rule, speakers, shares, tally, free, talk)
     spec eligible = found
     best = best_few(found, season.policy.backups)
     listed = best.map(candidate => candidate.member)
@@ -119,16 +104,12 @@ fn candidates(
   rule: Eligibility,
   speakers: [Size?],
   shares: [Share],
-  homes: [Size],
-  held: [Int],
+  tally: Tally,
   free: [Size],
   talk: Size,
 ) -> List<Candidate> {
-  proved require season.are_homes(homes),
-    shares.size == season.institutes.size,
-    talk < season.talks.size
-  proved require every institute, count in held { count == season.talks_held(speakers, institute) }
-  proved require rule.is_of(season)
+  proved require shares.size == season.institutes.size, talk < season.talks.size
+  proved require rule.is_of(season), tally.is_of(season, speakers)
   proved require free.all_distinct(member => member)
 
   claim result.all_distinct(candidate => candidate.member)
@@ -146,7 +127,6 @@ fn candidates(
           - total_with(season, shares, speakers, talk, none)
   }
 
-  vacated = speakers[talk].map(speaker => homes[speaker])
   var found = List<Candidate>()
   for at, member in free {
     invariant every candidate in found {
@@ -154,12 +134,9 @@ fn candidates(
     }
 
     if not rule.is_eligible(season, member, talk) { continue }
-    home = homes[member]
-    nth = if vacated == home { held[home] } else { held[home] + 1 }
     points =
       scoring.score(season.members[member], season.talks[talk], season.policy, season.as_of).total()
-    worth = points - shares[home].cost(nth, season.policy.institute_step)
-    proof worth_of_replacement(season, shares, homes, speakers, talk, member)
+    worth = tally.worth(season, shares, speakers, talk, member, points)
     found.push(Candidate { member, worth })
   }
 
@@ -182,29 +159,4 @@ fn best_few(take found: List<Candidate>, count: Size) -> List<Candidate> {
   found.sort_by_int(candidate => -candidate.worth)
   found.truncate(count)
   found
-}
-
-proof fn worth_of_replacement(
-  season: Season,
-  shares: [Share],
-  homes: [Size],
-  speakers: [Size?],
-  talk: Size,
-  member: Size,
-) {
-  require season.are_homes(homes), shares.size == season.institutes.size
-  require talk < speakers.size, member < season.members.size
-
-  spec home = homes[member]
-  spec keeps_its_talk =
-    speakers[talk] is some(speaker) and speaker < homes.size and homes[speaker] == home
-  spec nth = season.talks_held(speakers, home) + if keeps_its_talk { 0 } else { 1 }
-
-  claim total_with(season, shares, speakers, talk, member)
-      - total_with(season, shares, speakers, talk, none)
-    == fairness.points_of(season, member, talk)
-      - shares[home].exact_cost(nth, season.policy.institute_step)
-
-  emptied = speakers.with_item_at(talk, none)
-  fairness.a_further_talk_is_charged(season, shares, homes, emptied, talk, member)
 }

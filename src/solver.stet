@@ -9,6 +9,7 @@ import ./eligibility { Eligibility }
 import ./fairness { Prices }
 import ./flows { Limits, Network, Nodes, Pairing, Seat }
 import ./lottery { Draw }
+import ./replacements { Tally }
 import ./scoring
 import ./season { Season }
 import ./shares { Share }
@@ -85,9 +86,7 @@ fn best_total(season: Season, network: Network, divided: [Share]) -> List<Size?>
 // goes to its first backup, a new speaker gives way to a free member who ties and drew an earlier
 // place. The season is in the order that was drawn.
 fn settle_ties(season: Season, pairings: [Pairing], divided: [Share], edit speakers: [Size?]) {
-  homes = season.institute_of_each_member()
-  step = season.policy.institute_step
-  var held = season.talks_of_each_institute(speakers)
+  var tally = Tally(season, speakers)
   var speaking = Set.of(speakers.filter_map(speaker => speaker))
   for rival in pairings {
     speaker = speakers[rival.talk] else continue
@@ -95,15 +94,13 @@ fn settle_ties(season: Season, pairings: [Pairing], divided: [Share], edit speak
     if talk.invites(season.members[speaker]) { continue }
     if rival.member > speaker or speaking.has(rival.member) { continue }
 
-    (from, to) = (homes[speaker], homes[rival.member])
     points = scoring.score(season.members[speaker], talk, season.policy, season.as_of).total()
-    lost = points - divided[from].cost(held[from], step)
-    gained = rival.points - divided[to].cost(if to == from { held[to] } else { held[to] + 1 }, step)
+    lost = tally.worth(season, divided, speakers, rival.talk, speaker, points)
+    gained = tally.worth(season, divided, speakers, rival.talk, rival.member, rival.points)
     if gained != lost { continue }
 
     speakers[rival.talk] = rival.member
-    held[from] -= 1
-    held[to] += 1
+    tally.hand_over(speaker, rival.member)
     _ = speaking.swap_remove(speaker)
     speaking.add(rival.member)
   }
