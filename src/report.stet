@@ -11,6 +11,8 @@ import ./season { Season, Talk, can_give, is_shown_as_missed, needs_more_notice,
 import ./shares { Talks }
 import ./validation
 
+part tables, proofs/report
+
 pub data Report {
   talks: List<Slot>,
   institutes: List<Comparison>,
@@ -86,11 +88,11 @@ pub spec fn Report.shows_the_shares(self, season: Season, plan: Plan) -> Bool {
 // A reader who counts an institute's speakers gets the number in its row.
 pub spec fn Report.counts_its_speakers(self) -> Bool {
   every row in @institutes {
-    row.talks == @talks.count(slot => slot.is_given_by(row.institute))
+    row.talks == @talks.count(slot => slot.has_speaker_from(row.institute))
   }
 }
 
-spec fn Slot.is_given_by(self, institute: Str) -> Bool {
+spec fn Slot.has_speaker_from(self, institute: Str) -> Bool {
   @speaker is some(speaker) and speaker.institute == institute
 }
 
@@ -151,181 +153,4 @@ fn choice(season: Season, position: Size, talk: Talk) -> Choice {
   member = season.members[position]
   score = scoring.score(member, talk, season.policy, season.as_of)
   Choice { name: member.name, institute: member.institute, points: score.total(), score }
-}
-
-// No speaker's name appears again, whether for another talk or as a backup.
-pub spec fn Report.names_each_speaker_once(self) -> Bool {
-  every talk, slot in @talks {
-    every other, other_slot in @talks {
-      if slot.speaker is some(speaker) {
-        (if other != talk and other_slot.speaker is some(rival) { rival.differs_from(speaker) })
-          and every backup in other_slot.backups { backup.differs_from(speaker) }
-      }
-    }
-  }
-}
-
-spec fn Choice.differs_from(self, other: Choice) -> Bool {
-  names.key(@name) != names.key(other.name)
-}
-
-// What the committee reads of the planner's own plan adds up, and asks nobody to speak twice.
-pub proof fn the_report_keeps_the_rules(season: Season) {
-  claim if planner.assign(season) returns plan and describe(season, plan) returns report {
-    report.counts_its_speakers() and report.names_each_speaker_once()
-  }
-
-  if planner.assign(season) returns plan and describe(season, plan) returns report {
-    validation.names_differ(season)
-    prove report.names_the_plan(season, plan)
-  }
-}
-
-// The committee is told that a talk was missed exactly when it was.
-pub proof fn just_the_missed_talks_are_shown_so(season: Season, talk: Size) {
-  require talk < season.talks.size
-
-  claim if planner.assign(season) returns plan and describe(season, plan) returns report {
-    report.talks[talk].is_missed == (status_in(season.talks[talk], season) is :missed)
-  }
-
-  if season.members.find_where(member => season.talks[talk].invites(member)) is some(me)
-      and status_in(season.talks[talk], season) is :given {
-    planner.a_given_talk_never_changes_hands(season, talk, me)
-  }
-}
-
-// Each nomination that's ruled out is listed once with its true reason, and no other is listed.
-pub proof fn no_nomination_is_lost(season: Season, plan: Plan) {
-  require validation.is_valid(season)
-
-  claim if describe(season, plan) returns report {
-    nominations.are_accounted_for(season, report.unusable_nominations)
-  }
-
-  if describe(season, plan) returns report {
-    validation.names_differ(season)
-    nominations.each_is_listed_once(season, report.unusable_nominations)
-  }
-}
-
-// Once a talk has started, the committee hears of a nomination for it only if the member lacks its
-// topic or dates, or has declined it.
-pub proof fn a_started_talk_lists_only_slips(season: Season, plan: Plan, talk: Size, me: Size) {
-  require validation.is_valid(season), talk < season.talks.size, me < season.members.size
-  require season.talks[talk].dates.from.day_number() < season.as_of.day_number()
-
-  spec is_slip = season.members[me].nominated_for.has(season.talks[talk].name)
-    and not can_give(season.members[me], season.talks[talk])
-
-  claim if describe(season, plan) returns report {
-    is_slip == any row in report.unusable_nominations {
-      row.talk == season.talks[talk].name and row.member == season.members[me].name
-    }
-  }
-
-  validation.names_differ(season)
-}
-
-// The committee is never told that a talk's own speaker or backup can't give it.
-pub proof fn nobody_chosen_is_ruled_out(season: Season) {
-  claim if planner.assign(season) returns plan and describe(season, plan) returns report {
-    every slot in report.talks {
-      every row in report.unusable_nominations {
-        if row.talk == slot.talk { not slot.names(row.member) }
-      }
-    }
-  }
-
-  if planner.assign(season) returns plan and describe(season, plan) returns report {
-    validation.names_differ(season)
-    prove every talk, slot in report.talks {
-      slot.talk == season.talks[talk].name
-        and slot.names_nobody_ruled_out(season, season.talks[talk])
-    }
-  }
-}
-
-spec fn Slot.names_nobody_ruled_out(self, season: Season, talk: Talk) -> Bool {
-  every member in season.members {
-    if @names(member.name) {
-      can_give(member, talk) and not needs_more_notice(member, talk, season.as_of)
-    }
-  }
-}
-
-spec fn Slot.names(self, member: Str) -> Bool {
-  (@speaker is some(speaker) and speaker.name == member)
-    or any backup in @backups { backup.name == member }
-}
-
-pub fn Report.tables(self) -> Text {
-  var parts: List<Text> = [@summary(), talk_table(@talks), institute_table(@institutes)]
-  if not @changes.is_empty() { parts.push(change_table(@changes)) }
-  if not @unusable_nominations.is_empty() { parts.push(nomination_table(@unusable_nominations)) }
-  parts.join("\n")
-}
-
-fn Report.summary(self) -> Text {
-  filled = @talks.count(slot => slot.speaker is not none)
-  var line = "Filled {filled.with_commas()} of {@talks.size.with_noun("talk", "talks")}."
-  if @invitations > 0 {
-    kept = @invitations - @changes.count(change => change.was is not none)
-    line.add(" Kept {kept.with_commas()} of {@invitations.with_noun("invitation", "invitations")}.")
-  }
-
-  line + "\n"
-}
-
-fn talk_table(slots: [Slot]) -> Text {
-  var rows: List<List<Text>> = [["Talk", "Starts", "Speaker", "Institute", "Points", "Backups"]]
-  for slot in slots {
-    var row: List<Text> = [slot.talk, "{slot.dates.from}"]
-    if slot.speaker is some(speaker) {
-      backups = slot.backups.map(backup => backup.name).join("; ")
-      row.append([
-        speaker.name,
-        speaker.institute,
-        "{speaker.points}",
-        if backups == "" { "-" } else { backups },
-      ])
-    } else {
-      row.push(if slot.is_missed { "(missed)" } else { "(empty)" })
-    }
-
-    rows.push(row)
-  }
-
-  unicode.format_table(rows, [:left, :left, :left, :left, :right])
-}
-
-fn institute_table(comparisons: [Comparison]) -> Text {
-  var rows: List<List<Text>> = [["Institute", "Members", "Fair share", "Talks", "Difference"]]
-  for row in comparisons {
-    sign = if row.difference > 0 { "+" } else { "" }
-    rows.push([
-      row.institute,
-      "{row.membership}",
-      "{row.fair_share}",
-      "{row.talks}",
-      "{sign}{row.difference}",
-    ])
-  }
-
-  unicode.format_table(rows, [:left, :right, :right, :right, :right])
-}
-
-fn change_table(changed: [Change]) -> Text {
-  var rows: List<List<Text>> = [["Changed talk", "Was", "Now", "Why"]]
-  for row in changed {
-    rows.push([row.talk, row.was else "-", row.now else "-", "{row.why}"])
-  }
-
-  unicode.format_table(rows, [:left, :left, :left, :left])
-}
-
-fn nomination_table(unusable: [Unusable]) -> Text {
-  var rows: List<List<Text>> = [["Unusable nomination", "Talk", "Ruled out by"]]
-  for row in unusable { rows.push([row.member, row.talk, "{row.reason}"]) }
-  unicode.format_table(rows, [:left, :left, :left])
 }
