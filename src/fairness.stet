@@ -1,12 +1,11 @@
-// A plan's total, and the checks that no plan which fills as many talks keeps more invitations, or
-// keeps as many and has a higher total.
+// A plan's total, and the check that no plan which fills and keeps as many has a higher one.
 //
-// The evidence is a price for each talk, member and institute. No pairing may score more than its
-// three prices, which puts a ceiling on every plan's total. A plan that reaches it is the best.
-// Invitations are counted in the same way, with prices of their own.
+// The evidence is a price for each talk and member (see pricing.stet), and for each institute. No
+// pairing may score more than its three prices.
 import ./eligibility { Eligibility, is_eligible }
 import ./guarantees { filled_count, is_allowed }
 import ./invitations { is_kept, keeps_the_most, kept_count }
+import ./pricing { Prices, price_at, prices_fit }
 import ./scoring
 import ./season { Season }
 import ./shares { Share }
@@ -52,30 +51,32 @@ pub spec fn is_best(season: Season, shares: [Share], speakers: [Size?]) -> Bool 
   }
 }
 
-pub data Prices {
-  talks: List<Int>,
-  members: List<Int>,
+pub data TotalPrices {
+  base: Prices,
   institutes: List<Int>,
-  empty_talk: Int,      // The price of each empty talk. No talk is cheaper.
   invitation: Int = 0,  // What a pairing scores on top of its points for keeping one.
 }
 
 // Whether the prices show that these speakers have the best total.
-pub fn passes_check(season: Season, shares: [Share], speakers: [Size?], prices: Prices) -> Bool {
+pub fn confirms_best_total(
+  season: Season,
+  shares: [Share],
+  speakers: [Size?],
+  prices: TotalPrices,
+) -> Bool {
   claim if result and season.has_distinct_institutes() and is_allowed(season, speakers) {
     is_best(season, shares, speakers)
   }
 
-  if prices.talks.size != season.talks.size
-      or prices.members.size != season.members.size
+  if prices.base.talks.size != season.talks.size
+      or prices.base.members.size != season.members.size
       or prices.institutes.size != season.institutes.size
       or shares.size != season.institutes.size {
     return false
   }
 
   homes = season.institute_of_each_member()
-  passes = check_talks(speakers, prices)
-    and check_members(speakers, prices)
+  passes = prices.base.fit(speakers)
     and check_institutes(season, shares, speakers, prices)
     and check_pairings(season, homes, speakers, prices)
 
@@ -88,68 +89,13 @@ pub fn passes_check(season: Season, shares: [Share], speakers: [Size?], prices: 
   passes
 }
 
-// Whether the prices show that these speakers keep the most invitations. A season with no
-// invitations needs none.
-pub fn passes_kept_check(season: Season, speakers: [Size?], evidence: Prices?) -> Bool {
-  claim if result and is_allowed(season, speakers) { keeps_the_most(season, speakers) }
-
-  prices = evidence else return not season.has_invitations()
-  passes = prices.members.size == season.members.size
-    and check_talks(speakers, prices)
-    and check_members(speakers, prices)
-    and check_invitations(season, speakers, prices)
-
-  prove every other: List<Size?> {
-    if passes
-        and is_allowed(season, speakers)
-        and is_allowed(season, other)
-        and filled_count(other) == filled_count(speakers) {
-      kept_count(season, other) <= kept_count(season, speakers)
-    }
-  } by {
-    prices_limit_kept(season, speakers, prices, other)
-  }
-
-  passes
-}
-
-// A pairing counts 1 if it keeps an invitation. None counts more than the prices of its talk and
-// member, and each one that's chosen counts just that.
-fn check_invitations(season: Season, speakers: [Size?], prices: Prices) -> Bool {
-  claim if result {
-    invitations_are_priced(season, speakers, prices, season.talks.size)
-  }
-
-  rule = Eligibility(season)
-  for talk_index, talk in season.talks {
-    for member_index, member in season.members {
-      if not rule.is_eligible(season, member_index, talk_index) { continue }
-      kept = Int(talk.invites(member))
-      price = prices.talks[talk_index] + prices.members[member_index]
-      if kept > price or (speakers[talk_index] == member_index and kept < price) { return false }
-    }
-  }
-
-  true
-}
-
-fn check_talks(speakers: [Size?], prices: Prices) -> Bool {
-  claim result == talks_are_priced(speakers, prices)
-
-  prices.talks.size == speakers.size and every talk, price in prices.talks {
-    if speakers[talk] is none { price == prices.empty_talk } else { price >= prices.empty_talk }
-  }
-}
-
-// Only a member who has a talk may have a price.
-fn check_members(speakers: [Size?], prices: Prices) -> Bool {
-  claim result == members_are_priced(speakers, prices)
-
-  every member, price in prices.members { price == 0 or (price > 0 and speakers.has(member)) }
-}
-
 // An institute's price is between the costs of its last talk and its next.
-fn check_institutes(season: Season, shares: [Share], speakers: [Size?], prices: Prices) -> Bool {
+fn check_institutes(
+  season: Season,
+  shares: [Share],
+  speakers: [Size?],
+  prices: TotalPrices,
+) -> Bool {
   claim if result and season.has_distinct_institutes() {
     institutes_are_priced(season, shares, speakers, prices)
   }
@@ -165,7 +111,7 @@ fn check_institutes(season: Season, shares: [Share], speakers: [Size?], prices: 
 }
 
 // No pairing scores more than its prices, and each one that's chosen scores just that.
-fn check_pairings(season: Season, homes: [Size], speakers: [Size?], prices: Prices) -> Bool {
+fn check_pairings(season: Season, homes: [Size], speakers: [Size?], prices: TotalPrices) -> Bool {
   claim if result {
     pairings_are_priced(season, homes, speakers, prices, season.talks.size)
   }
@@ -176,8 +122,8 @@ fn check_pairings(season: Season, homes: [Size], speakers: [Size?], prices: Pric
       if not rule.is_eligible(season, member_index, talk_index) { continue }
       points = scoring.score(member, talk, season.policy, season.as_of).total()
         + if talk.invites(member) { prices.invitation } else { 0 }
-      price = prices.talks[talk_index]
-        + prices.members[member_index]
+      price = prices.base.talks[talk_index]
+        + prices.base.members[member_index]
         + prices.institutes[homes[member_index]]
       if points > price or (speakers[talk_index] == member_index and points < price) {
         return false

@@ -9,12 +9,13 @@ fn one_talk() -> Season {
   season_of([talk("A")], [ann, bo, member("Cy", "DESY"), member("Di", "DESY", [])])
 }
 
-fn passes(speaker: Size, prices: Prices) -> Bool {
-  passes_check(one_talk(), shares.divide(one_talk(), 1), [speaker], prices)
+fn passes(speaker: Size, prices: TotalPrices) -> Bool {
+  confirms_best_total(one_talk(), shares.divide(one_talk(), 1), [speaker], prices)
 }
 
-fn prices_for_ann() -> Prices {
-  Prices { talks: [-80], members: [220, 0, 0, 0], institutes: [100, 100], empty_talk: -80 }
+fn prices_for_ann() -> TotalPrices {
+  base = Prices { talks: [-80], members: [220, 0, 0, 0], empty_talk: -80 }
+  TotalPrices { base, institutes: [100, 100] }
 }
 
 test "the check accepts the best speaker, with prices that show it" {
@@ -22,14 +23,18 @@ test "the check accepts the best speaker, with prices that show it" {
 }
 
 test "the check refuses prices that break any one of its conditions" {
-  good = prices_for_ann()
-  expect not passes(0, Prices { ..good, empty_talk: -79 })
-  expect not passes(0, Prices { ..good, members: [221, 0, 0, 0] })
-  expect not passes(0, Prices { ..good, members: [220, 0, 0, 1] })
-  expect not passes(0, Prices { ..good, institutes: [100, 101] })
-  expect not passes(0, Prices { ..good, institutes: [100, 79] })
-  expect not passes(0, Prices { ..good, talks: [-79], institutes: [99, 100] })
-  expect not passes(0, Prices { ..good, members: [220, 0, 0] })
+  good = prices_for_ann().base
+  (base, institutes) = each<(Prices, List<Int>)>(
+    (Prices { ..good, empty_talk: -79 }, [100, 100]),
+    (Prices { ..good, members: [221, 0, 0, 0] }, [100, 100]),
+    (Prices { ..good, members: [220, 0, 0, 1] }, [100, 100]),
+    (good, [100, 101]),
+    (good, [100, 79]),
+    (Prices { ..good, talks: [-79] }, [99, 100]),
+    (Prices { ..good, members: [220, 0, 0] }, [100, 100]),
+  )
+
+  expect not passes(0, TotalPrices { base, institutes })
 }
 
 test "a weaker speaker doesn't pass by a price on the member who was passed over" {

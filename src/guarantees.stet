@@ -43,7 +43,7 @@ spec fn gives_one_of(speakers: [Size?], contested: [Bool], member: Int) -> Bool 
 
 // Whether the speakers are allowed, and `contested` shows that they fill as many talks as any
 // could.
-pub fn passes_check(season: Season, speakers: [Size?], contested: [Bool]) -> Bool {
+pub fn confirms_allowed_and_fullest(season: Season, speakers: [Size?], contested: [Bool]) -> Bool {
   claim if result {
     is_allowed(season, speakers) and is_bottleneck(season, speakers, contested)
   }

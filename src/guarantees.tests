@@ -8,13 +8,17 @@ fn two_talks() -> Season {
 // Whether any set of contested talks gets these speakers through.
 fn can_pass(season: Season, speakers: [Size?]) -> Bool {
   [[false, false], [false, true], [true, false], [true, true]].any(contested => {
-    passes_check(season, speakers, contested)
+    confirms_allowed_and_fullest(season, speakers, contested)
   })
 }
 
 test "the check accepts a full plan, and one that has run out of speakers" {
-  expect passes_check(two_talks(), [1, 0], [false, false])
-  expect passes_check(season_of([talk("A"), talk("B")], [member("Ann")]), [0, none], [true, true])
+  expect confirms_allowed_and_fullest(two_talks(), [1, 0], [false, false])
+  expect confirms_allowed_and_fullest(
+    season_of([talk("A"), talk("B")], [member("Ann")]),
+    [0, none],
+    [true, true],
+  )
 }
 
 test "the check refuses a speaker who is used twice, off topic or unknown" {

@@ -62,16 +62,16 @@ pub fn assign(season: Season) -> Plan {
   validation.validate(season)
   proof validation.names_differ(season)  // Without this, the proof needs a long search.
   solution = solver.solve(season)
-  if not guarantees.passes_check(season, solution.speakers, solution.contested) {
+  if not guarantees.confirms_allowed_and_fullest(season, solution.speakers, solution.contested) {
     panic("the solver's answer breaks a guarantee")
   }
 
-  if not fairness.passes_kept_check(season, solution.speakers, solution.kept_prices) {
+  if not invitations.confirms_most_kept(season, solution.speakers, solution.kept_prices) {
     panic("the solver's answer isn't shown to keep the most invitations")
   }
 
   divided = shares.divide(season, solution.speakers.count(speaker => speaker is not none))
-  if not fairness.passes_check(season, divided, solution.speakers, solution.prices) {
+  if not fairness.confirms_best_total(season, divided, solution.speakers, solution.prices) {
     panic("the solver's answer isn't shown to have the best total")
   }
 

@@ -6,9 +6,10 @@
 // a first flow keeps as many as it can, and its prices limit the second to the plans that do as
 // well.
 import ./eligibility { Eligibility }
-import ./fairness { Prices }
+import ./fairness { TotalPrices }
 import ./flows { Limits, Network, Nodes, Pairing, Seat }
 import ./lottery { Draw }
+import ./pricing { Prices }
 import ./replacements { Tally }
 import ./scoring
 import ./season { Season }
@@ -17,8 +18,8 @@ import ./shares { Share }
 pub data Solution {
   speakers: List<Size?>,
   contested: List<Bool>,  // The evidence that no more can be filled, for `guarantees` to check.
-  kept_prices: Prices?,   // The evidence that no more invitations can be kept, if there are any.
-  prices: Prices,         // The evidence that the total is the best, for `fairness` to check.
+  kept_prices: Prices?,   // The evidence that no more can be kept, for `invitations` to check.
+  prices: TotalPrices,    // The evidence that the total is the best, for `fairness` to check.
 }
 
 // The season has to be valid.
@@ -37,18 +38,21 @@ pub fn solve(season: Season) -> Solution {
   Solution {
     speakers: talks.places.map(place => drawn.speakers[place].map(member => members.items[member])),
     contested: talks.places.map(place => drawn.contested[place]),
-    kept_prices: drawn.kept_prices.map(prices => undrawn(prices, talks, members, institutes)),
-    prices: undrawn(drawn.prices, talks, members, institutes),
+    kept_prices: drawn.kept_prices.map(prices => undrawn(prices, talks, members)),
+    prices: TotalPrices {
+      base: undrawn(drawn.prices.base, talks, members),
+      institutes: institutes.places.map(place => drawn.prices.institutes[place]),
+      invitation: drawn.prices.invitation,
+    },
   }
 }
 
 // Puts prices back in the season's order.
-fn undrawn(prices: Prices, talks: Draw, members: Draw, institutes: Draw) -> Prices {
+fn undrawn(prices: Prices, talks: Draw, members: Draw) -> Prices {
   Prices {
     ..prices,
     talks: talks.places.map(place => prices.talks[place]),
     members: members.places.map(place => prices.members[place]),
-    institutes: institutes.places.map(place => prices.institutes[place]),
   }
 }
 
@@ -121,7 +125,7 @@ fn limits_of(kept: Prices, pairings: [Pairing], filled: Int) -> Limits {
 
 // Here a kept invitation is worth 1, and nothing else counts.
 fn find_kept_prices(season: Season, pairings: [Pairing], speakers: [Size?]) -> Prices {
-  read_prices(season, pairings, speakers, 1, _ => 0, _ => 0)
+  read_prices(season, pairings, speakers, 1, _ => 0, _ => 0).base
 }
 
 // `invitation` is what a kept one is worth. It has to outweigh any gain in points.
@@ -131,7 +135,7 @@ fn find_prices(
   divided: [Share],
   speakers: [Size?],
   invitation: Int,
-) -> Prices {
+) -> TotalPrices {
   step = season.policy.institute_step
   read_prices(
     season,
@@ -161,7 +165,7 @@ fn read_prices(
   invitation: Int,
   points: fn(Pairing) -> Int,
   seat_cost: fn(Seat) -> Int,
-) -> Prices {
+) -> TotalPrices {
   homes = season.institute_of_each_member()
   nodes = Nodes(season)
   (source, sink) = (nodes.source, nodes.sink)
@@ -196,17 +200,21 @@ fn read_prices(
   }
 
   distances = lowest_distances(nodes.count(), edges)
-  Prices {
+  base = Prices {
     talks: distances[..season.talks.size].map(
       distance => max(distance, distances[source]) - distances[sink]
     ),
     members: List.filled_by(homes.size, member => {
       max(distances[nodes.institute(homes[member])] - distances[nodes.member(member)], 0)
     }),
+    empty_talk: distances[source] - distances[sink],
+  }
+
+  TotalPrices {
+    base,
     institutes: List.filled_by(season.institutes.size, institute => {
       distances[sink] - distances[nodes.institute(institute)]
     }),
-    empty_talk: distances[source] - distances[sink],
     invitation,
   }
 }

@@ -1,3 +1,4 @@
+import ./invitations
 import ./model { all_plans, rank, worth }
 import ./samples { in_situation, random_season }
 
@@ -10,7 +11,7 @@ test "prices that pass the check are found for each best plan, and for no other"
       rivals = plans.map(rival => worth(small, rival)).filter(rival => rival.0 == filled)
       divided = shares.divide(small, filled)
       prices = find_prices(small, eligible_pairings(small), divided, plan, invitation: 0)
-      expect fairness.passes_check(small, divided, plan, prices)
+      expect fairness.confirms_best_total(small, divided, plan, prices)
         == rivals.all(rival => rival.1 <= total)
     }
   }
@@ -24,13 +25,14 @@ test "in mid-season, both checks pass for each best plan, and not for any other"
     for plan in plans {
       (filled, kept, total) = rank(small, plan)
       rivals = plans.map(rival => rank(small, rival)).filter(rival => rival.0 == filled)
-      keeps_most = fairness.passes_kept_check(small, plan, find_kept_prices(small, pairings, plan))
+      keeps_most =
+        invitations.confirms_most_kept(small, plan, find_kept_prices(small, pairings, plan))
       expect keeps_most == rivals.all(rival => rival.1 <= kept)
       if not keeps_most { continue }
 
       divided = shares.divide(small, filled)
       prices = find_prices(small, pairings, divided, plan, widest_gap(small, pairings))
-      expect fairness.passes_check(small, divided, plan, prices)
+      expect fairness.confirms_best_total(small, divided, plan, prices)
         == rivals.all(rival => rival.1 < kept or rival.2 <= total)
     }
   }
