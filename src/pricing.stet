@@ -64,11 +64,20 @@ pub proof fn no_plan_is_dearer(season: Season, speakers: [Size?], prices: Prices
 
   claim all_prices(prices, other) <= all_prices(prices, speakers)
 
-  split_prices(prices, speakers)
-  split_prices(prices, other)
-  sum_by_key(speakers, speaker => position(speaker), prices.members)
-  sum_by_key(other, speaker => position(speaker), prices.members)
+  add_up_prices(prices, speakers)
+  add_up_prices(prices, other)
   members_are_limited(season, speakers, prices, other)
+}
+
+// A plan's prices can be added up talk by talk, or by whose prices they are.
+proof fn add_up_prices(prices: Prices, plan: [Size?]) {
+  claim all_prices(prices, plan)
+    == range_list(0, plan.size).sum(talk => price_at(prices.talks, talk))
+      + member_prices(prices, plan)
+      - (plan.size - filled_count(plan)) * prices.empty_talk
+
+  split_prices(prices, plan)
+  sum_by_key(plan, speaker => position(speaker), prices.members)
 }
 
 proof fn split_prices(prices: Prices, plan: [Size?]) {
@@ -80,7 +89,6 @@ proof fn split_prices(prices: Prices, plan: [Size?]) {
   if plan.size > 0 { split_prices(prices, plan[..plan.size - 1]) }
 }
 
-// A plan's prices can be added up talk by talk, or by whose prices they are.
 pub proof fn sum_by_key(plan: [Size?], key: fn(Size?) -> Int, prices: [Int]) {
   claim plan.sum(speaker => price_at(prices, key(speaker)))
     == range_list(0, prices.size).sum(at => plan.count(speaker => key(speaker) == at) * prices[at])

@@ -38,9 +38,22 @@ pub proof fn just_the_missed_talks_are_shown_so(season: Season, talk: Size) {
     report.talks[talk].is_missed == (status_in(season.talks[talk], season) is :missed)
   }
 
-  if season.members.find_where(member => season.talks[talk].invites(member)) is some(me)
-      and status_in(season.talks[talk], season) is :given {
-    planner.a_given_talk_never_changes_hands(season, talk, me)
+  if planner.assign(season) returns plan and describe(season, plan) returns report {
+    validation.names_differ(season)
+    prove report.talks[talk].is_missed
+      == (plan.speakers[talk] is none and season.talks[talk].has_started(season.as_of))
+    if status_in(season.talks[talk], season) is :missed {
+      planner.a_missed_talk_has_no_speaker(season, talk)
+    }
+
+    prove every me, member in season.members {
+      if season.talks[talk].invited == member.name
+          and status_in(season.talks[talk], season) is :given {
+        plan.speakers[talk] == me
+      }
+    } by {
+      planner.a_given_talk_never_changes_hands(season, talk, me)
+    }
   }
 }
 
