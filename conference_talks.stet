@@ -6,6 +6,7 @@ import ./src/dates
 import ./src/flows
 import ./src/nominations
 import ./src/planner
+import ./src/reasons
 import ./src/report
 import ./src/scoring
 import ./src/season
@@ -34,9 +35,9 @@ pub type Choice = report.Choice
 pub type Score = scoring.Score
 pub type Comparison = report.Comparison
 pub type Change = changes.Change
-pub type Why = changes.Why
+pub type Why = reasons.Why
 pub type UnusableNomination = nominations.Unusable
-pub type Reason = nominations.Reason
+pub type Reason = reasons.Reason
 
 // Why a season may be refused.
 pub type Mistake = validation.Mistake

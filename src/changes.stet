@@ -1,38 +1,14 @@
 // Finds the talks whose speaker isn't the invited member, so that the committee knows whom to write
 // to.
 import json { Json }
-import time { Date }
 import ./invitations { is_kept }
-import ./nominations { Reason }
-import ./season { Member, Season, Talk, can_give }
+import ./reasons { Why }
+import ./season { Season, Talk }
 
 // `was` is the invited member, and `now` the speaker. Either may be nobody.
 pub data Change { talk: Text, was: Text?, now: Text?, why: Why }
 
 pub Change is Json { writes_null = true }
-
-// Nobody was invited, the invitation stood, or it lapsed for one of a nomination's reasons. Notice
-// never makes one lapse.
-pub type Why = new | moved | topic | dates | topic_and_dates | declined
-
-pub Why is Json { topic_and_dates as "topic and dates" }
-
-pub Why is Shown {
-  fn text(self) -> Text {
-    if self is :topic_and_dates { "topic and dates" } else { @name }
-  }
-}
-
-spec fn Why.is_true_of(self, member: Member, talk: Talk, as_of: Date) -> Bool {
-  match self {
-    :new => false
-    :moved => can_give(member, talk)
-    :topic => Reason.topic.is_true_of(member, talk, as_of)
-    :dates => Reason.dates.is_true_of(member, talk, as_of)
-    :topic_and_dates => Reason.topic_and_dates.is_true_of(member, talk, as_of)
-    :declined => member.declined.has(talk.name)
-  }
-}
 
 spec fn Change.is_of(self, season: Season, talk: Talk, speaker: Size?) -> Bool {
   @talk == talk.name
@@ -42,9 +18,7 @@ spec fn Change.is_of(self, season: Season, talk: Talk, speaker: Size?) -> Bool {
       member < season.members.size and @now == season.members[member].name
     })
     and if talk.invited is some(name) {
-      any member in season.members {
-        member.name == name and @why.is_true_of(member, talk, season.as_of)
-      }
+      any member in season.members { member.name == name and @why.is_true_of(member, talk) }
     } else {
       @why is :new
     }
@@ -96,12 +70,5 @@ fn why_changed(season: Season, talk: Talk) -> Why {
   if talk.invited is none { return :new }
   member =
     season.members.first_where(each => talk.invites(each)) else panic("the member is declared")
-  match nominations.reason_against(member, talk, season.as_of) {
-    none => :moved
-    some(:topic) => :topic
-    some(:dates) => :dates
-    some(:topic_and_dates) => :topic_and_dates
-    some(:declined) => :declined
-    some(:notice) => panic("an invited member has had their notice")
-  }
+  reasons.why_lost(member, talk)
 }

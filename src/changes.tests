@@ -1,5 +1,5 @@
 import ./samples { days, invitation, member, season_of, talk }
-import ./season { Name }
+import ./season { Member, Name }
 
 fn lines(season: Season, speakers: [Size?]) -> List<Text> {
   list(season, speakers).map(row => {

@@ -1,44 +1,10 @@
 // Finds the nominations that can't be used, which may come from a slip in a member's topics or
 // dates.
-import json { Json }
 import time { Date }
-import ./dates
+import ./reasons { Reason, reason_against }
 import ./season { Member, Season, Talk, can_give, needs_more_notice }
 
 pub data Unusable { member: Text, talk: Text, reason: Reason }
-
-pub type Reason = topic | dates | topic_and_dates | declined | notice
-
-pub Reason is Json { topic_and_dates as "topic and dates" }
-
-pub Reason is Shown {
-  fn text(self) -> Text {
-    match self {
-      :topic => "topic"
-      :dates => "dates"
-      :topic_and_dates => "topic and dates"
-      :declined => "declined"
-      :notice => "notice"
-    }
-  }
-}
-
-// A decline replaces any other reason, and notice is the reason only if there's no other. Otherwise
-// the reason names all of topic and dates that rules the member out, and nothing else.
-pub spec fn Reason.is_true_of(self, member: Member, talk: Talk, as_of: Date) -> Bool {
-  if member.declined.has(talk.name) { return self is :declined }
-  if self is :notice {
-    return can_give(member, talk) and needs_more_notice(member, talk, as_of)
-  }
-
-  is_available = every day in talk.dates.from.day_number()..=talk.dates.to.day_number() {
-    dates.is_in_any(member.available, day)
-  }
-
-  self is not :declined
-    and (self is :dates) == member.topics.has(talk.topic)
-    and (self is :topic) == is_available
-}
 
 // Notice isn't held against a nominee once the talk has started, since by then nobody has any.
 spec fn is_ruled_out(member: Member, talk: Talk, as_of: Date) -> Bool {
@@ -46,18 +12,12 @@ spec fn is_ruled_out(member: Member, talk: Talk, as_of: Date) -> Bool {
     or (not talk.has_started(as_of) and needs_more_notice(member, talk, as_of))
 }
 
-pub fn reason_against(member: Member, talk: Talk, as_of: Date) -> Reason? {
+fn ruled_out_by(member: Member, talk: Talk, as_of: Date) -> Reason? {
   claim (result is not none) == is_ruled_out(member, talk, as_of)
   claim if result is some(reason) { reason.is_true_of(member, talk, as_of) }
 
-  if member.declined.has(talk.name) { return :declined }
-  match (member.topics.has(talk.topic), dates.covers(member.available, talk.dates)) {
-    (true, true) if not talk.has_started(as_of) and member.needs_more_notice(talk, as_of) => :notice
-    (true, true) => none
-    (false, true) => :topic
-    (true, false) => :dates
-    (false, false) => :topic_and_dates
-  }
+  if reason_against(member, talk) is some(reason) { return reason }
+  if not talk.has_started(as_of) and member.needs_more_notice(talk, as_of) { :notice } else { none }
 }
 
 spec fn is_unusable(member: Member, talk: Talk, as_of: Date) -> Bool {
@@ -134,7 +94,7 @@ pub fn unusable(season: Season) -> List<Unusable> {
       }
 
       if member.nominated_for.has(talk.name)
-          and reason_against(member, talk, season.as_of) is some(reason) {
+          and ruled_out_by(member, talk, season.as_of) is some(reason) {
         listed.push(Unusable { member: member.name, talk: talk.name, reason })
       }
     }

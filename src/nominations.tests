@@ -1,3 +1,4 @@
+import json
 import ./samples { day, days, invitation, member, season_of, talk }
 import ./season { Name }
 
