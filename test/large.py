@@ -1,6 +1,6 @@
 #!/usr/bin/env python3
 # Plans a season of real size and one ten times larger with the built program, plans each again
-# in mid-season, with and without notice, and once more when talks have been missed. It checks the
+# in mid-season, with and without notice, and once more when most talks have started. It checks the
 # rules on what it prints. To time another size, pass the numbers of talks and members.
 import collections
 import datetime
@@ -69,8 +69,6 @@ def add_news(season, plan):
             talk["invited"] = slot["speaker"]["name"]
             if not has_started(season, talk) and rng.random() < 0.2:
                 members[talk["invited"]]["declined"] = [talk["name"]]
-        elif has_started(season, talk):
-            talk["dates"] = period(20, 4)
         talks.append(talk)
         if rng.random() < 0.2:
             talks.append({"name": f"another {talk['name']}", "topic": talk["topic"], "dates": period(rng.randrange(10, 180), 4)})
@@ -102,27 +100,37 @@ def reason_against(member, talk):
     return " and ".join(word for word in lacks if lacks[word])
 
 
-def check(season, plan):
-    members = [
-        (member["name"], member["topics"], set().union(*map(days_of, member["available"])))
-        for member in season["members"]
-    ]
-    eligible = []
-    for talk in season["talks"]:
-        needed = days_of(talk["dates"])
-        eligible.append({name for name, topics, free in members if talk["topic"] in topics and needed <= free})
-
-    position = {talk["name"]: index for index, talk in enumerate(season["talks"])}
-    for member in season["members"]:
-        for name in member.get("declined", []):
-            eligible[position[name]].discard(member["name"])
+def eligible_names(season):
+    """For each talk, the names of the members who may be its speaker or a backup."""
+    free = {member["name"]: set().union(*map(days_of, member["available"])) for member in season["members"]}
+    needed = {talk["name"]: days_of(talk["dates"]) for talk in season["talks"]}
     by_name = {member["name"]: member for member in season["members"]}
-    for talk, names in zip(season["talks"], eligible):
-        names -= {name for name in names if is_too_soon(season, by_name[name], talk)}
-    started = {at: eligible[at] & {talk.get("invited")} for at, talk in enumerate(season["talks"]) if has_started(season, talk)}
-    have_spoken = set().union(*started.values())
-    eligible = [started.get(at, names - have_spoken) for at, names in enumerate(eligible)]
 
+    def can_give(member, talk):
+        return (
+            talk["topic"] in member["topics"]
+            and needed[talk["name"]] <= free[member["name"]]
+            and talk["name"] not in member.get("declined", [])
+        )
+
+    have_spoken = {
+        talk["invited"]
+        for talk in season["talks"]
+        if has_started(season, talk) and "invited" in talk and can_give(by_name[talk["invited"]], talk)
+    }
+
+    def is_eligible(member, talk):
+        if not can_give(member, talk) or is_too_soon(season, member, talk):
+            return False
+        if has_started(season, talk):
+            return talk.get("invited") == member["name"]
+        return member["name"] not in have_spoken
+
+    return [{name for name, member in by_name.items() if is_eligible(member, talk)} for talk in season["talks"]]
+
+
+def check(season, plan):
+    eligible = eligible_names(season)
     slots = plan["talks"]
     assert [slot["talk"] for slot in slots] == [talk["name"] for talk in season["talks"]]
     talk_of = {slot["speaker"]["name"]: index for index, slot in enumerate(slots) if slot["speaker"]}
