@@ -152,7 +152,7 @@ fn add_invitations(edit season: Season, seed: u64) {
 
 // A season with declines and invitations, in which some talks may have been given. `as_of` stops
 // at the first talk with no standing invitation, so that all such talks are still open. They're
-// what makes the solver move speakers, and `late_season` has few of them left.
+// what makes the solver move speakers, and `late_season` has fewer of them left.
 fn mid_season(take season: Season, seed: u64) -> Season {
   add_declines(edit season, seed)
   add_invitations(edit season, seed)
