@@ -99,10 +99,6 @@ proof fn prices_limit_kept(season: Season, speakers: [Size?], prices: Prices, ot
 
   claim kept_count(season, other) <= kept_count(season, speakers)
 
-  prove every talk in 0..speakers.size {
-    Int(is_kept(season, speakers[talk], talk)) == price_of(prices, speakers[talk], talk)
-  }
-
   prove kept_count(season, speakers) == all_prices(prices, speakers)
   prove every talk in 0..other.size {
     Int(is_kept(season, other[talk], talk)) <= price_of(prices, other[talk], talk)

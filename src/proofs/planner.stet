@@ -34,7 +34,6 @@ pub proof fn declining_leaves_me_free(season: Season, declined: Size, talk: Size
       if other.invited == season.members[me].name { status_in(other, season) is not :given }
     }
 
-    prove is_eligible(season, me, talk)
     prove is_allowed(season, plan.speakers.with_item_at(talk, me))
   }
 }
